@@ -1,0 +1,65 @@
+// Finds files and digests them, on all cores.
+import cores
+import file_trees
+import io
+import system
+import ./hasher { Hasher }
+import ./listing { Entry }
+
+// A batch is printed before the next is begun, so that a long run shows its results as it goes.
+const batch_size = 4096
+
+pub type Outcome = digested(Entry) | failed(io.Error)
+
+// A file, or standard input if there's no path.
+pub data Source { name: Text, path: Path? }
+
+// Returns the source itself, or if it's a folder, all the regular files below it. Links, pipes and
+// devices in a folder are passed over, since reading one could repeat a file or never end.
+pub fn expand(take source: Source, on_failure: fn(io.Error)) -> List<Source> {
+  path = source.path else return [source]
+  if io.stat(path)?.kind != :folder { return [source] }
+  prefix = if source.name.ends_with("/") { source.name } else { source.name + "/" }
+  names_below(path, on_failure).map(name => Source {
+    name: prefix + name,
+    path: path.inside(name) else panic("a walk gives names that are inside its folder"),
+  })
+}
+
+// This walk goes on past an entry that can't be examined, where io.walk would drop its whole
+// folder.
+fn names_below(folder: Path, on_failure: fn(io.Error)) -> List<Text> {
+  var names = List<Text>()
+
+  // The period lets the folder be named by a link.
+  file_trees.walk("{folder}/.", entry => {
+    if entry.event is :failed(reason) { on_failure(file_trees.error_at(entry, reason)) }
+    if entry.event is :found(:file) { names.push(system.decode_file_name(entry.relative_path)) }
+    :enter
+  })
+
+  names.sorted()
+}
+
+// Passes on one outcome for each source, in order.
+pub fn digest_each<E>(sources: [Source], handle: fn(Outcome) fails E) {
+  for batch in sources.chunks(batch_size) {
+    for outcome in cores.map(batch, source => digest_source(source)) { handle(outcome) }
+  }
+}
+
+fn digest_source(source: Source) -> Outcome {
+  var hasher = Hasher.new()
+  {
+    var reader = io.reader_or_stdin(source.path)
+    while reader.fill(1) > 0 {
+      hasher.add(reader.buffered())
+      reader.skip(reader.buffered().size)
+    }
+  } catch error {
+    return :failed(error)
+  }
+
+  name = listing.escape_name(system.raw_name_bytes(source.name))
+  :digested(Entry { name, digest: hasher.digest() })
+}

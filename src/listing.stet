@@ -1,0 +1,43 @@
+// A listing has one line for each file: its digest, two spaces and its name.
+must not panic
+
+import ./digest { Digest }
+
+// The name is as it's written in a listing, so it's one line and is safe to print.
+pub data Entry { name: Text, digest: Digest }
+
+pub table Problem | message: LogLine {
+  no_name         | "expected a digest, two spaces and a name"
+  unprintable     | "the line has bytes that aren't printable text"
+}
+
+// Writes the bytes of a backslash, and of anything that can't be printed, as \xNN.
+pub fn escape_name(name: [u8]) -> Text {
+  var escaped = "", at = 0
+  while at < name.size {
+    if name.decode_char(at) is some((char, size))
+        and char != '\\'
+        and not char.is_unsafe_to_print() {
+      escaped.push_char(char)
+      at += size
+    } else {
+      escaped.add("\\x{name[at].hex(2)}")
+      at += 1
+    }
+  }
+
+  escaped
+}
+
+pub fn Entry.line(self) -> Text { "{@digest.text()}  {@name}\n" }
+
+pub fn Entry.parse(line: [u8]) -> Entry {
+  text = line.utf8() else fail Problem.unprintable
+  (written, some(name)) = text.cut_text("  ") else fail Problem.no_name
+  if name.is_empty() { fail Problem.no_name }
+  for char in name.chars {
+    if char.is_unsafe_to_print() { fail Problem.unprintable }
+  }
+
+  Entry { name, digest: Digest.parse(written) }
+}
