@@ -4,7 +4,6 @@
 // level is also a cut at every level below it, and one short list of cuts describes them all. When
 // the list fills up, the lowest level is given up, along with the cuts that belong only to it.
 import arrays
-import hint
 import splitmix
 import ./digest { Digest, Level, Signature, Symbol, max_level, max_pieces, min_level, symbol_bits }
 
@@ -36,21 +35,47 @@ pub type Hasher {
 pub fn Hasher.new() -> Hasher { Hasher {} }
 
 pub fn Hasher.add(edit self, bytes: [u8]) {
-  start = @position.offset
-  var rolling = @rolling, total = @position.total, mask = cut_mask(@level)
-  for at, byte in bytes {
-    rolling = (rolling <<% 2) +% byte_numbers[Int(byte)]
-    window = u32.wrap(rolling)
-    total = total +% window *% window.rotate_left(16)
-    if rolling & mask == 0 {
-      hint.cold_path()
-      @cut(Cut { position: Position { offset: start + at + 1, total }, level: cut_level(rolling) })
-      mask = cut_mask(@level)
-    }
+  var rest = bytes
+  while not rest.is_empty() {
+    (count, rolling, total) = roll_to_cut(rest, @rolling, @position.total, cut_mask(@level))
+    rest = rest[count..]
+    @rolling = rolling
+    @position = Position { offset: @position.offset + count, total }
+    level = cut_level(rolling)
+    if level >= @level { @cut(Cut { position: @position, level }) }
+  }
+}
+
+// Rolls on to the next cut or the end, and returns how many bytes that took, and the new state.
+simd fn roll_to_cut(bytes: [u8], hash: u64, sum: u32, mask: u64) -> (Size, u64, u32) {
+  var rolling = hash, total = sum, at: Size = 0
+  while at + 2 <= bytes.size {
+    // The hash after two bytes doesn't wait for the hash after one, which halves the longest chain.
+    first = byte_numbers[Int(bytes[at])]
+    halfway = roll(rolling, first)
+    rolling = (rolling <<% 4) +% roll(first, byte_numbers[Int(bytes[at + 1])])
+    total = total +% window_hash(halfway)
+    if halfway & mask == 0 { return (at + 1, halfway, total) }
+    total = total +% window_hash(rolling)
+    at += 2
+    if rolling & mask == 0 { return (at, rolling, total) }
   }
 
-  @rolling = rolling
-  @position = Position { offset: start + bytes.size, total }
+  if at < bytes.size {
+    rolling = roll(rolling, byte_numbers[Int(bytes[at])])
+    total = total +% window_hash(rolling)
+  }
+
+  (bytes.size, rolling, total)
+}
+
+inline fn roll(rolling: u64, byte_number: u64) -> u64 { (rolling <<% 2) +% byte_number }
+
+// The low half of the rolling hash depends on the last 16 bytes. Without the product, a total would
+// hardly depend on their order.
+inline fn window_hash(rolling: u64) -> u32 {
+  window = u32.wrap(rolling)
+  window *% window.rotate_left(16)
 }
 
 // Returns the digest of the bytes that have been added so far.
@@ -70,8 +95,6 @@ fn cut_level(rolling: u64) -> Int {
 }
 
 fn Hasher.cut(edit self, cut: Cut) {
-  hint.no_inline()
-  if cut.level < @level { return }
   @cuts.push(cut)
 
   // This leaves room for the piece after the last cut.
