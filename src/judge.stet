@@ -1,0 +1,72 @@
+// What can be told about files from their digests.
+import ./digest { Digest, Signature, signature_count }
+import ./distance
+import ./runs { runs_of }
+
+// With fewer pieces than this, a large heap would have matches by chance.
+const min_pieces = 12
+
+// A file of this size has 48 pieces on average, so if it has too few, its length isn't the reason.
+const ample_size = 768
+
+pub type Percent = Int where 0 <= it <= 100
+
+// Why a file can't be judged.
+pub table Doubt  | text: Str {
+  too_short      | "too short"
+  too_repetitive | "too repetitive"
+}
+
+pub type Verdict = incomparable | unjudged | similar(Percent)
+
+pub fn doubt_about(digest: Digest) -> Doubt? {
+  finest = digest.signatures[0]
+  if finest.size < min_pieces and digest.size < ample_size { return :too_short }
+  if is_telling(finest) { none } else { :too_repetitive }
+}
+
+// Repeats may make up a third of a signature. Much more, and two unrelated files would be similar
+// just for having the same filler.
+fn is_telling(signature: Signature) -> Bool {
+  var runs = runs_of(signature)
+  run_count = runs.size
+  runs.sort()
+  runs.dedup()
+  signature.size >= min_pieces and 3 * runs.size >= 2 * run_count
+}
+
+pub fn compare(a: Digest, b: Digest) -> Verdict {
+  claim (result is :incomparable) == not have_piece_size_in_common(a, b)
+  claim if result is :similar(_) { doubt_about(a) is none and doubt_about(b) is none }
+  claim if result is :unjudged { doubt_about(a) is not none or doubt_about(b) is not none }
+  claim if a == b and doubt_about(a) is none { result == :similar(100) }
+
+  percent = similarity(a, b) else return :incomparable
+  if doubt_about(a) is none and doubt_about(b) is none { :similar(percent) } else { :unjudged }
+}
+
+spec fn have_piece_size_in_common(a: Digest, b: Digest) -> Bool {
+  any i in 0..signature_count {
+    any j in 0..signature_count { a.level + i == b.level + j }
+  }
+}
+
+pub proof fn order_is_ignored(a: Digest, b: Digest) {
+  claim compare(a, b) == compare(b, a)
+  claim similarity(a, b) == similarity(b, a)
+}
+
+// The share of the longer signature that needs no edit, at the smallest piece size that both
+// digests have. It's none if they have no piece size in common.
+pub fn similarity(a: Digest, b: Digest) -> Percent? {
+  level = max(a.level, b.level)
+  if level - min(a.level, b.level) >= signature_count { return none }
+  percent_alike(a.signatures[level - a.level], b.signatures[level - b.level])
+}
+
+fn percent_alike(a: Signature, b: Signature) -> Percent {
+  edits = distance.between(a, b)
+  if edits == 0 { return 100 }
+  longer = max(a.size, b.size)
+  100 * (longer - edits) / longer
+}
