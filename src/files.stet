@@ -1,8 +1,9 @@
-// Finds files and digests them, on all cores.
+// Finds files and digests them on all cores, and reads listings of digests.
 import cores
 import file_trees
 import io
 import system
+import ./digest
 import ./hasher { Hasher }
 import ./listing { Entry }
 
@@ -10,6 +11,8 @@ import ./listing { Entry }
 const batch_size = 4096
 
 pub type Outcome = digested(Entry) | failed(io.Error)
+
+pub data BadLine { listing: Text, line_number: Int, message: LogLine }
 
 // A file, or standard input if there's no path.
 pub data Source { name: Text, path: Path? }
@@ -62,4 +65,23 @@ fn digest_source(source: Source) -> Outcome {
 
   name = listing.escape_name(system.raw_name_bytes(source.name))
   :digested(Entry { name, digest: hasher.digest() })
+}
+
+// Blank lines are passed over. Any other line has to be an entry.
+pub fn read_listing(source: Source, edit entries: List<Entry>) {
+  var line_number = 0
+  io.reader_or_stdin(source.path).each_line(line => {
+    line_number += 1
+    if line.is_empty() { return }
+    entry = Entry.parse(line) catch error {
+      message = match error {
+        listing.Problem(problem) => problem.message
+        digest.Problem(problem) => problem.message
+      }
+
+      fail BadLine { listing: source.name, line_number, message }
+    }
+
+    entries.push(entry)
+  })
 }

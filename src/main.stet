@@ -1,25 +1,32 @@
 import cli
 import io
-import ./files { Source }
+import ./files { BadLine, Source }
+import ./listing { Entry }
+import ./report
 
 // Gives each file a short digest, and finds related files from the digests alone.
 type Command =
-  | digest(paths: Paths)  // print a digest for each file, and each file below a folder
+  | digest(paths: Paths)         // print a digest for each file, and each file below a folder
+  | compare(listings: Listings)  // say how similar each pair of digests is
 
 type Paths = List<cli.FileOrDash>
   where it.size > 0, "name a file or a folder, or - for standard input",
     it.count(path => path.text() == "-") <= 1, "standard input can only be read once"
 
+// Files that hold what `digest` printed. With none, standard input is read.
+type Listings = List<cli.FileOrDash>
+
 Command is cli.Cli
 
 const some_files_unread: u8 = 1
+const bad_listing: u8 = 2
 const output_lost: u8 = 3
 
 // A file that can't be read is reported, and the rest are still digested.
 fn print_digests(paths: Paths) -> u8 {
   var exit_code: u8 = 0, sources = List<Source>()
   for path in paths {
-    found = files.expand(Source { name: path.text(), path: path.path() }, error => {
+    found = files.expand(source_of(path), error => {
       exit_code = report_unread(error)
     }) catch error {
       exit_code = report_unread(error)
@@ -39,6 +46,35 @@ fn print_digests(paths: Paths) -> u8 {
   exit_code
 }
 
+fn print_comparisons(listings: Listings) -> u8 {
+  entries = read_listings(listings) else return bad_listing
+  io.with_stdout(print => report.each_comparison(entries, print)) catch error {
+    return report_lost_output(error)
+  }
+
+  0
+}
+
+// Reports the first fault and returns none, as a report on part of a heap would mislead.
+fn read_listings(listings: Listings) -> List<Entry>? {
+  var entries = List<Entry>(), sources = listings.map(path => source_of(path))
+  if sources.is_empty() { sources.push(Source { name: "-", path: none }) }
+  for source in sources {
+    files.read_listing(source, edit entries) catch error {
+      match error {
+        BadLine(bad) => Log.line("akin: {bad.listing}: line {bad.line_number}: {bad.message}")
+        io.Error(reason) => Log.line("akin: {reason}")
+      }
+
+      return none
+    }
+  }
+
+  entries
+}
+
+fn source_of(path: cli.FileOrDash) -> Source { Source { name: path.text(), path: path.path() } }
+
 fn report_unread(error: io.Error) -> u8 { io.report(some_files_unread, "akin: {error}") }
 
 fn report_lost_output(error: io.Error) -> u8 {
@@ -49,5 +85,6 @@ fn main() -> u8 {
   command = cli.read<Command>("akin") catch error { return cli.report(error) }
   match command {
     :digest(paths) => print_digests(paths)
+    :compare(listings) => print_comparisons(listings)
   }
 }

@@ -48,3 +48,32 @@ test "a reader that goes away ends the tool with 141" with scenarios {
     expect process.wait_for_exit(1m) == 141
   })
 }
+
+test "compare gives a verdict on each pair, from all of its listings" with scenarios {
+  first = "900:16:ABCDEFGHIJKLMNOPQRST:::  whole draft\r\n\n700:16:ABCDEFGHIJKLMNO:::  cut\n"
+  second = "9:16:A:A:A:A  tiny\n9000:256:abcdefghijkl:::  large"
+  with_files([("first", first)], () => {
+    result = run_command("compare first -", input: second)
+    expect result.exit_code == 0 and result.stderr == ""
+    expect result.stdout.lines() == [
+      "75%\twhole draft\tcut",
+      "too short or repetitive\twhole draft\ttiny",
+      "incomparable\twhole draft\tlarge",
+      "too short or repetitive\tcut\ttiny",
+      "incomparable\tcut\tlarge",
+      "incomparable\ttiny\tlarge",
+    ]
+  })
+}
+
+test "a listing that's damaged or missing stops the command" with scenarios {
+  with_files([("list", "9:16:A:A:A:A  a\n9:16:A:A:A:A  b\n9:16:A:A")], () => {
+    expect run_command("compare list") == CommandResult {
+      exit_code: 2,
+      stderr: "akin: list: line 3: expected a digest, two spaces and a name\n",
+    }
+
+    expect run_command("compare missing")
+      == CommandResult { exit_code: 2, stderr: "akin: \"missing\": no such file or folder\n" }
+  })
+}
