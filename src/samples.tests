@@ -1,7 +1,9 @@
 // Made-up files for the other modules' tests.
+import arrays
 import random
-import ./digest { Digest }
+import ./digest { Digest, Signature, Symbol }
 import ./hasher { Hasher }
+import ./listing { Entry }
 
 // Returns this many bytes of made-up words, which are the same for the same seed.
 pub fn prose(seed: Int, size: Size) -> List<u8> {
@@ -29,4 +31,51 @@ pub fn digest_of(contents: [u8]) -> Digest {
   var hasher = Hasher.new()
   hasher.add(contents)
   hasher.digest()
+}
+
+pub type HeapSize = Int where 0 <= it <= 60
+
+// Returns digests that are mostly edited, cut or spliced from earlier ones, at several piece sizes.
+// Many pairs are close to a threshold, and some files are too short or repetitive.
+pub fn tangled_heap(seed: Int, size: HeapSize) -> List<Entry> {
+  var rng = random.new(seed), texts = List<List<Symbol>>()
+  for _ in 0..size {
+    var text = List.filled_by(rng.between(8, 40), _ => Symbol(u8(rng.below(64))))
+    if rng.choice(texts) is some(a) and rng.choice(texts) is some(b) {
+      match rng.below(8) {
+        0 => {}
+        1 => text = a[..a.size / 2] + b[b.size / 2..]
+        2 | 3 => text = copy a[rng.below(a.size / 3 + 1)..a.size - rng.below(a.size / 3 + 1)]
+        4 => text = copy (a + b).first_items(60)
+        else => text = a.map(symbol => if rng.chance(0.15) { u8(rng.below(64)) } else { symbol })
+      }
+    }
+
+    texts.push(text)
+  }
+
+  List.filled_by(size, file => {
+    level = if rng.chance(0.6) { 6 } else { rng.between(4, 9) }
+
+    // Each level has its own symbols, so a comparison at the wrong level finds nothing.
+    signatures: [Signature; 4] =
+      arrays.filled_by(step => { texts[file].map(symbol => Symbol(symbol ^ u8(level + step))) })
+
+    Entry { name: "file{file}", digest: Digest { size: 16 * texts[file].size, level, signatures } }
+  })
+}
+
+// Whether the digests have five symbols in a row in common, at the finest piece size that both
+// have.
+pub fn have_run_in_common(a: Digest, b: Digest) -> Bool {
+  level = max(a.level, b.level)
+  ours = a.signatures.get(level - a.level) else return false
+  theirs = b.signatures.get(level - b.level) else return false
+  for at in 0..ours.size - 4 {
+    if theirs.map(symbol => u8(symbol)).contains(ours[at..at + 5].map(symbol => u8(symbol))) {
+      return true
+    }
+  }
+
+  false
 }
