@@ -12,9 +12,9 @@ const ample_size = 768
 pub type Percent = Int where 0 <= it <= 100
 
 // Why a file can't be judged.
-pub table Doubt  | text: Str {
-  too_short      | "too short"
-  too_repetitive | "too repetitive"
+pub table Doubt  | heading: Str {
+  too_short      | "Too short to judge"
+  too_repetitive | "Too repetitive to judge"
 }
 
 pub type Verdict = incomparable | unjudged | similar(Percent)

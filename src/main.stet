@@ -1,13 +1,19 @@
 import cli
 import io
 import ./files { BadLine, Source }
+import ./judge { Percent }
 import ./listing { Entry }
 import ./report
 
 // Gives each file a short digest, and finds related files from the digests alone.
 type Command =
-  | digest(paths: Paths)         // print a digest for each file, and each file below a folder
+  | digest(paths: Paths)  // print a digest for each file, and each file below a folder
   | compare(listings: Listings)  // say how similar each pair of digests is
+  | group(listings: Listings, Grouping)  // sort digests into families
+
+data Grouping {
+  min_similarity: Percent = 50,  // link two files if they're at least this similar
+}
 
 type Paths = List<cli.FileOrDash>
   where it.size > 0, "name a file or a folder, or - for standard input",
@@ -17,6 +23,7 @@ type Paths = List<cli.FileOrDash>
 type Listings = List<cli.FileOrDash>
 
 Command is cli.Cli
+Grouping is cli.Cli { min_similarity as "-m --min-similarity PERCENT" }
 
 const some_files_unread: u8 = 1
 const bad_listing: u8 = 2
@@ -55,6 +62,14 @@ fn print_comparisons(listings: Listings) -> u8 {
   0
 }
 
+fn print_groups(listings: Listings, min_similarity: Percent) -> u8 {
+  entries = read_listings(listings) else return bad_listing
+  text = report.groups(entries, min_similarity)
+  io.with_stdout(print => print(text)) catch error { return report_lost_output(error) }
+
+  0
+}
+
 // Reports the first fault and returns none, as a report on part of a heap would mislead.
 fn read_listings(listings: Listings) -> List<Entry>? {
   var entries = List<Entry>(), sources = listings.map(path => source_of(path))
@@ -86,5 +101,6 @@ fn main() -> u8 {
   match command {
     :digest(paths) => print_digests(paths)
     :compare(listings) => print_comparisons(listings)
+    :group(listings, grouping) => print_groups(listings, grouping.min_similarity)
   }
 }

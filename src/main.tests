@@ -1,6 +1,6 @@
 // These tests run the real main on a simulated machine.
 import server/scenarios { CommandResult, main_host, run_command, start_command }
-import ./samples { digest_of, prose }
+import ./samples { digest_of, edited, prose, repeated }
 
 fn with_files(contents: [(Str, [u8])], scene: fn()) {
   scenarios.run(main, autostart: false, files: contents, scene)
@@ -68,12 +68,62 @@ test "compare gives a verdict on each pair, from all of its listings" with scena
 
 test "a listing that's damaged or missing stops the command" with scenarios {
   with_files([("list", "9:16:A:A:A:A  a\n9:16:A:A:A:A  b\n9:16:A:A")], () => {
-    expect run_command("compare list") == CommandResult {
+    command = each("compare", "group")
+    expect run_command("{command} list") == CommandResult {
       exit_code: 2,
       stderr: "akin: list: line 3: expected a digest, two spaces and a name\n",
     }
 
-    expect run_command("compare missing")
+    expect run_command("{command} missing")
       == CommandResult { exit_code: 2, stderr: "akin: \"missing\": no such file or folder\n" }
+  })
+}
+
+test "group sorts a heap from its digests alone" with scenarios {
+  essay = prose(1, 9000)
+  letter = prose(2, 2000)
+  heap: [(Str, [u8])] = [
+    ("heap/essay", essay),
+    ("heap/essay-edited", edited(1, essay, 10)),
+    ("heap/essay-cut", essay[..7500]),
+    ("heap/letter", letter),
+    ("heap/letter-edited", edited(2, letter, 5)),
+    ("heap/memo", prose(3, 9000)),
+    ("heap/empty", ""),
+    ("heap/filler", repeated("lorem ipsum ", 5000)),
+  ]
+  with_files(heap, () => {
+    digests = run_command("digest heap").stdout
+    main_host().edit_disk(disk => disk.files.clear())
+    expected = """
+      Family 1
+           largest       9000  heap/essay
+               88%       8994  heap/essay-edited
+               83%       7500  heap/essay-cut
+
+      Family 2
+           largest       2000  heap/letter
+               86%       1994  heap/letter-edited
+
+      In no family
+                         9000  heap/memo
+
+      Too short to judge
+                            0  heap/empty
+
+      Too repetitive to judge
+                         5000  heap/filler
+
+      """
+    expect run_command("group", input: digests) == CommandResult { stdout: expected }
+  })
+}
+
+test "the threshold can be set, to a percentage" with scenarios {
+  with_files([("list", "400:16:ABCDEFGHIJKL:::  a\n400:16:ABCDEFghijkl:::  b\n")], () => {
+    expect run_command("group list").stdout.starts_with("Family 1\n")
+    expect run_command("group list --min-similarity 51").stdout.starts_with("In no family\n")
+    expect run_command("group list -m 101").exit_code == 2
+    expect run_command("group", input: "") == CommandResult {}
   })
 }

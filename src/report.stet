@@ -1,5 +1,8 @@
 // The text that the commands print.
-import ./judge
+import ./catalog { Catalog }
+import ./families
+import ./index { FileId }
+import ./judge { Doubt, Percent }
 import ./listing { Entry }
 
 // Passes on a line for each pair. No name has a tab in it, so tabs divide the fields.
@@ -15,4 +18,53 @@ pub fn each_comparison<E>(entries: [Entry], print: fn([u8]) fails E) {
       print("{verdict}\t{a.name}\t{b.name}\n")
     }
   }
+}
+
+// Each file has exactly one row: in a family, in no family, or set apart.
+pub fn groups(take entries: List<Entry>, min_similarity: Percent) -> Text {
+  catalog = Catalog.new(entries)
+  var report = "", family_numbers: List<Int?> = List.filled(catalog.judged.size, none)
+  for at, family in families.find(catalog, min_similarity) {
+    add_section(edit report, "Family {at + 1}", family_rows(catalog, family))
+    for file in family { family_numbers[file] = at + 1 }
+  }
+
+  var loners = List<Text>()
+  for file, entry in catalog.judged {
+    if family_numbers[file] is none { loners.push(row(entry)) }
+  }
+
+  add_section(edit report, "In no family", loners)
+  for doubt in Doubt.all {
+    doubted = catalog.apart.filter(entry => judge.doubt_about(entry.digest) == doubt)
+    add_section(edit report, doubt.heading, doubted.map(entry => row(entry)))
+  }
+
+  report
+}
+
+// The largest file comes first, and each of the others is shown with its similarity to that one.
+fn family_rows(catalog: Catalog, family: [FileId]) -> List<Text> {
+  by_size = family.sorted_by(file => -catalog.judged[file].digest.size)
+  largest = catalog.judged[by_size[0]]
+  var rows: List<Text> = [row(largest, "largest")]
+  for file in by_size[1..] {
+    entry = catalog.judged[file]
+    similarity = judge.similarity(largest.digest, entry.digest)
+    rows.push(row(entry, if similarity is some(percent) { "{percent}%" } else { "incomparable" }))
+  }
+
+  rows
+}
+
+fn row(entry: Entry, label: Str = "") -> Text {
+  "{label.pad_start(12)} {"{entry.digest.size}".pad_start(10)}  {entry.name}\n"
+}
+
+// A section with no rows is left out.
+fn add_section(edit report: Text, heading: Str, rows: [Text]) {
+  if rows.is_empty() { return }
+  if not report.is_empty() { report.add("\n") }
+  report.add("{heading}\n")
+  for text in rows { report.add(text) }
 }

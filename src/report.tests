@@ -1,0 +1,31 @@
+import random
+import ./samples { HeapSize, tangled_heap }
+
+test "each file has exactly one row" (seed: Int, size: HeapSize, min_similarity: Percent) {
+  entries = tangled_heap(seed, size)
+  lines = groups(entries, min_similarity).lines().map(line => Text(line))
+  for entry in entries {
+    expect lines.count(line => line.ends_with("  {entry.name}")) == 1
+  }
+}
+
+test "shuffling or repeating the digests changes nothing" (seed: Int, size: HeapSize) {
+  entries = tangled_heap(seed, size)
+  var shuffled = entries + entries[..size / 2], rng = random.new(seed)
+  rng.shuffle(edit shuffled)
+  expect groups(shuffled, 50) == groups(entries, 50)
+}
+
+test "a distant member of a family may be incomparable with its largest" {
+  lines: [Str] = [
+    "9000:256:abcdefghijkl:::  a",
+    "3000:64:ABCDEFGHIJKL::abcdefghijkl:  b",
+    "1000:16:0123456789+/::ABCDEFGHIJKL:  c",
+  ]
+  expect groups(lines.map(line => Entry.parse(line)), 50).lines() == [
+    "Family 1",
+    "     largest       9000  a",
+    "        100%       3000  b",
+    "incomparable       1000  c",
+  ]
+}
