@@ -70,3 +70,15 @@ fn percent_alike(a: Signature, b: Signature) -> Percent {
   longer = max(a.size, b.size)
   100 * (longer - edits) / longer
 }
+
+// The share of `part` that's found in one stretch of `whole`, at the finest piece size of `whole`.
+// It's none if `part` doesn't have that piece size, or has too little there to tell by.
+pub fn share_found(part: Digest, whole: Digest) -> Percent? {
+  pieces = try part.signatures.get(whole.level - part.level)
+  if pieces.size < min_pieces + 2 { return none }
+
+  // A fragment begins and ends partway through a piece, so those two can't be expected to match.
+  inner: Signature = copy pieces[1..pieces.size - 1]
+  if not is_telling(inner) { return none }
+  100 * (inner.size - distance.within(inner, whole.signatures[0])) / inner.size
+}

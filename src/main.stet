@@ -9,7 +9,7 @@ import ./report
 type Command =
   | digest(paths: Paths)  // print a digest for each file, and each file below a folder
   | compare(listings: Listings)  // say how similar each pair of digests is
-  | group(listings: Listings, Grouping)  // sort digests into families
+  | group(listings: Listings, Grouping)  // sort digests into families, and find fragments
 
 data Grouping {
   min_similarity: Percent = 50,  // link two files if they're at least this similar

@@ -86,6 +86,7 @@ test "group sorts a heap from its digests alone" with scenarios {
     ("heap/essay", essay),
     ("heap/essay-edited", edited(1, essay, 10)),
     ("heap/essay-cut", essay[..7500]),
+    ("heap/scrap", essay[3000..5000]),
     ("heap/letter", letter),
     ("heap/letter-edited", edited(2, letter, 5)),
     ("heap/memo", prose(3, 9000)),
@@ -107,6 +108,11 @@ test "group sorts a heap from its digests alone" with scenarios {
 
       In no family
                          9000  heap/memo
+                         2000  heap/scrap
+
+      Likely fragments
+           100% of       2000  heap/scrap
+             is in       9000  heap/essay
 
       Too short to judge
                             0  heap/empty

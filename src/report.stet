@@ -1,6 +1,7 @@
 // The text that the commands print.
 import ./catalog { Catalog }
 import ./families
+import ./fragments { Fragment }
 import ./index { FileId }
 import ./judge { Doubt, Percent }
 import ./listing { Entry }
@@ -20,21 +21,24 @@ pub fn each_comparison<E>(entries: [Entry], print: fn([u8]) fails E) {
   }
 }
 
-// Each file has exactly one row: in a family, in no family, or set apart.
+// Each file has exactly one row: in a family, in no family, or set apart. The fragments are
+// listed besides, and have no effect on the families.
 pub fn groups(take entries: List<Entry>, min_similarity: Percent) -> Text {
   catalog = Catalog.new(entries)
-  var report = "", family_numbers: List<Int?> = List.filled(catalog.judged.size, none)
+  var report = "", has_family = List.filled(catalog.judged.size, false)
   for at, family in families.find(catalog, min_similarity) {
     add_section(edit report, "Family {at + 1}", family_rows(catalog, family))
-    for file in family { family_numbers[file] = at + 1 }
+    for file in family { has_family[file] = true }
   }
 
   var loners = List<Text>()
   for file, entry in catalog.judged {
-    if family_numbers[file] is none { loners.push(row(entry)) }
+    if not has_family[file] { loners.push(row(entry)) }
   }
 
   add_section(edit report, "In no family", loners)
+  parts = fragments.find(catalog).map(found => fragment_rows(catalog, found))
+  add_section(edit report, "Likely fragments", parts)
   for doubt in Doubt.all {
     doubted = catalog.apart.filter(entry => judge.doubt_about(entry.digest) == doubt)
     add_section(edit report, doubt.heading, doubted.map(entry => row(entry)))
@@ -55,6 +59,11 @@ fn family_rows(catalog: Catalog, family: [FileId]) -> List<Text> {
   }
 
   rows
+}
+
+fn fragment_rows(catalog: Catalog, fragment: Fragment) -> Text {
+  row(catalog.judged[fragment.part], "{fragment.share_found}% of")
+    + row(catalog.judged[fragment.whole], "is in")
 }
 
 fn row(entry: Entry, label: Str = "") -> Text {

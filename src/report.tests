@@ -1,9 +1,16 @@
 import random
 import ./samples { HeapSize, tangled_heap }
 
-test "each file has exactly one row" (seed: Int, size: HeapSize, min_similarity: Percent) {
+test "each file has exactly one row, apart from the list of fragments" (
+  seed: Int,
+  size: HeapSize,
+  min_similarity: Percent,
+) {
   entries = tangled_heap(seed, size)
-  lines = groups(entries, min_similarity).lines().map(line => Text(line))
+  report = groups(entries, min_similarity)
+  sections =
+    report.split_text("\n\n").filter(section => not section.starts_with("Likely fragments"))
+  lines = sections.flat_map(section => section.lines())
   for entry in entries {
     expect lines.count(line => line.ends_with("  {entry.name}")) == 1
   }
@@ -27,5 +34,23 @@ test "a distant member of a family may be incomparable with its largest" {
     "     largest       9000  a",
     "        100%       3000  b",
     "incomparable       1000  c",
+  ]
+}
+
+test "a passage that two files share doesn't make them a family" {
+  lines: [Str] = [
+    "900:16:0123456789+/01ABCDEFGHIJKLMNOPQRSTUVWXYZ:::  a",
+    "800:16:0123456789+/01abcdefghijklmnopqrstuvwxyz:::  b",
+    "300:16:0123456789+/01:::  passage",
+  ]
+  expect groups(lines.map(line => Entry.parse(line)), 50).lines() == [
+    "In no family",
+    "                    900  a",
+    "                    800  b",
+    "                    300  passage",
+    "",
+    "Likely fragments",
+    "     100% of        300  passage",
+    "       is in        900  a",
   ]
 }
