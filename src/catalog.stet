@@ -1,12 +1,13 @@
 // The files to be grouped, with those that can't be judged set apart.
 import parallel
-import ./digest { signature_count }
 import ./index { Index, Span }
 import ./judge { doubt_about }
 import ./listing { Entry }
 
+pub data PieceCounts { fewest: Int, most: Int }
+
 // Families and fragments are positions in `judged`, so a file that's set apart can't be in one.
-// Both lists are ranked from the largest file down, by piece size and then by bytes.
+// Both lists are ranked from the largest file down, by piece size and then by number of pieces.
 pub type Catalog {
   pub readonly judged: List<Entry>,
   pub readonly apart: List<Entry>,
@@ -30,26 +31,37 @@ pub fn Catalog.new(take entries: List<Entry>) -> Catalog {
 // Different entries never tie, so the order in which they came makes no difference to the report.
 fn outranks(a: Entry, b: Entry) -> Bool {
   if a.digest.level != b.digest.level { return a.digest.level > b.digest.level }
+  if piece_count(a) != piece_count(b) { return piece_count(a) > piece_count(b) }
   if a.digest.size != b.digest.size { return a.digest.size > b.digest.size }
   if a.name != b.name { return a.name < b.name }
   a.digest.text() < b.digest.text()
 }
 
-// Returns the postings of the files that outrank this one, have at least `min_size` bytes, and
-// share a run with it. A pair is compared at the finest piece size of the one with the higher rank,
-// which is why only the finest signatures are indexed.
-pub fn Catalog.candidates(self, file: Size, min_size: Int = 0) -> List<Span> {
+fn piece_count(entry: Entry) -> Size { entry.digest.signatures[0].size }
+
+// Returns the postings of the files that outrank this one and share a run with it. A pair is
+// compared at the finest piece size of the one with the higher rank, which is why only the finest
+// signatures are indexed. `wanted` takes this file's number of pieces at that size, and limits the
+// other's.
+pub fn Catalog.candidates(self, file: Size, wanted: fn(Size) -> PieceCounts) -> List<Span> {
   digest = @judged[file].digest
   higher = @judged[..file]
   var spans = List<Span>()
-  for step in 0..signature_count {
+  for step, signature in digest.signatures {
     level = digest.level + step
-    start = higher.partition_point(other => other.digest.level > level)
-    count = higher[start..].partition_point(
-      other => other.digest.level == level and other.digest.size >= min_size
-    )
-    spans.append(@index.lookup(digest.signatures[step], Span { start, end: start + count }))
+    counts = wanted(signature.size)
+    files = Span {
+      start: count_at_least(higher, level, counts.most + 1),
+      end: count_at_least(higher, level, counts.fewest),
+    }
+
+    spans.append(@index.lookup(signature, files))
   }
 
   spans
+}
+
+// Counts the files that have a higher level, or this level and at least this many pieces.
+fn count_at_least(ranked: [Entry], level: Int, pieces: Int) -> Size {
+  ranked.partition_point(entry => (Int(entry.digest.level), piece_count(entry)) >= (level, pieces))
 }

@@ -6,7 +6,8 @@
 // to try pairs that the first left in different families.
 import graph { UnionFind }
 import parallel
-import ./catalog { Catalog }
+import ./catalog { Catalog, PieceCounts }
+import ./digest { max_pieces }
 import ./index { FileId, Posting }
 import ./judge { Percent }
 
@@ -39,7 +40,7 @@ pub fn find(catalog: Catalog, min_similarity: Percent) -> List<List<FileId>> {
 // It tries the files that are nearest in rank first, since they're the likeliest.
 fn first_relative(catalog: Catalog, file: Size, min_similarity: Percent) -> FileId? {
   var tried = Set<FileId>()
-  for span in catalog.candidates(file) {
+  for span in catalog.candidates(file, pieces => counts_within_reach(pieces, min_similarity)) {
     for posting in reverse catalog.index.postings[span.start..span.end] {
       if tried.add(posting.file) and is_similar(catalog, file, posting.file, min_similarity) {
         return posting.file
@@ -74,7 +75,7 @@ fn relatives_elsewhere(
   min_similarity: Percent,
 ) -> List<FileId> {
   var relatives = List<FileId>(), tried = Set<FileId>(), joined = Set.of([known.labels[file]])
-  for span in catalog.candidates(file) {
+  for span in catalog.candidates(file, pieces => counts_within_reach(pieces, min_similarity)) {
     var at: Int = span.end - 1
     while at >= span.start {
       other = catalog.index.postings[at].file
@@ -93,6 +94,15 @@ fn relatives_elsewhere(
   }
 
   relatives
+}
+
+// Each piece that one signature has over the other takes an edit, so their sizes limit how similar
+// they can be.
+fn counts_within_reach(pieces: Size, min_similarity: Percent) -> PieceCounts {
+  PieceCounts {
+    fewest: (pieces * min_similarity).ceil_div(100),
+    most: if min_similarity == 0 { max_pieces } else { 100 * pieces / min_similarity },
+  }
 }
 
 fn is_similar(catalog: Catalog, a: Size, b: Size, min_similarity: Percent) -> Bool {

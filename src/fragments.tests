@@ -26,15 +26,24 @@ test "a fragment may have been edited" {
     == ["part in whole"]
 }
 
+test "padding neither hides a fragment nor makes one" {
+  whole = prose(1, 20_000)
+  padding = List.filled(12_000, u8(0))
+  expect fragments_among([("whole", whole), ("part", whole[..6000] + padding)]) == ["part in whole"]
+  expect fragments_among([("whole", whole), ("padded", whole + padding)]).is_empty()
+}
+
 test "a file that only quotes another isn't a fragment of it" {
   whole = prose(1, 20_000)
   expect fragments_among([("whole", whole), ("review", whole[..4000] + prose(2, 4000))]).is_empty()
 }
 
-test "a fragment is at most three quarters as large, and three quarters of it has to be found" {
+test "a fragment is smaller, has at most 3/4 as many pieces, and 3/4 of it has to be found" {
   whole = Entry.parse("400:16:ABCDEFGHIJKLMNOPQRST:::  whole")
   expect described([whole, Entry.parse("300:16:0CDEFGxIxKxMN0:::  part")]) == ["part in whole"]
-  expect described([whole, Entry.parse("301:16:0CDEFGxIxKxMN0:::  part")]).is_empty()
+  expect described([whole, Entry.parse("399:16:0CDEFGHIJKLMNO0:::  part")]) == ["part in whole"]
+  expect described([whole, Entry.parse("400:16:0CDEFGHIJKLMNO0:::  part")]).is_empty()
+  expect described([whole, Entry.parse("300:16:0CDEFGHIJKLMNOP0:::  part")]).is_empty()
   expect described([whole, Entry.parse("300:16:0CDEFGxIxKxMx0:::  part")]).is_empty()
 }
 
@@ -44,18 +53,31 @@ test "too few pieces, or repeated ones, aren't evidence" {
   expect described([whole, Entry.parse("300:16:abcdefghijklmnop:{pieces}::  part")]).is_empty()
 }
 
+test "the closest of the sixteen highest-ranking files that hold a fragment is named" {
+  rivals = each(15, 16)
+  var entries =
+    List.filled_by(rivals, n => Entry.parse("{500 - n}:16:ABCDEFGHIJKLMxOPQRST:::  draft{n}"))
+  entries.push(Entry.parse("400:16:ABCDEFGHIJKLMNOPQRST:::  source"))
+  entries.push(Entry.parse("300:16:0CDEFGHIJKLMNO0:::  part"))
+  expect described(entries) == [if rivals == 15 { "part in source" } else { "part in draft0" }]
+}
+
 // The plain version tries every pair, and has no index.
 fn plain_fragments(entries: [Entry]) -> List<Fragment> {
   var found = List<Fragment>()
   for i, part in entries {
+    var holders = List<Fragment>()
     for j, whole in entries[..i] {
-      if 4 * part.digest.size > 3 * whole.digest.size { continue }
+      pieces = part.digest.signatures.get(whole.digest.level - part.digest.level) else continue
+      if 4 * pieces.size > 3 * whole.digest.signatures[0].size { continue }
+      if part.digest.size >= whole.digest.size { continue }
       if not have_run_in_common(part.digest, whole.digest) { continue }
       if judge.share_found(part.digest, whole.digest) is some(share) and share >= 75 {
-        found.push(Fragment { part: u32(i), whole: u32(j), share_found: share })
-        break
+        holders.push(Fragment { part: u32(i), whole: u32(j), share_found: share })
       }
     }
+
+    found.extend(holders.first_items(16).sorted_by(holder => -holder.share_found).first_items(1))
   }
 
   found
