@@ -9,7 +9,7 @@ pub const max_pieces = 192
 pub const symbol_bits = 6
 pub const symbol_count = 1 << symbol_bits
 pub const min_level = 4
-pub const max_level = 41
+pub const max_level = 36
 
 // The pieces at level n have 2^n bytes on average.
 pub type Level = Int where min_level <= it <= max_level
@@ -24,7 +24,7 @@ pub data Digest { size: Size, level: Level, signatures: [Signature; signature_co
 pub table Problem | message: LogLine {
   bad_fields      | "a digest has six fields, with colons between them"
   bad_size        | "the file's size isn't a number of bytes"
-  bad_piece_size  | "the piece size isn't a power of two from 16 to 2^41"
+  bad_piece_size  | "the piece size isn't a power of two from 16 to 2^36"
   bad_symbol      | "a signature has a character that isn't a letter, a digit, + or /"
   too_many_pieces | "a signature has more than 192 characters"
 }

@@ -26,7 +26,7 @@ test "a file that's too repetitive links nothing, though it's like both" {
 }
 
 test "files that are too short aren't a family, even if they're identical" {
-  expect family_names(["99:16:ABCDEFGHIJK:::  a", "99:16:ABCDEFGHIJK:::  b"]).is_empty()
+  expect family_names(["300:16:ABCDEFGHIJK:::  a", "300:16:ABCDEFGHIJK:::  b"]).is_empty()
 }
 
 // The plain version tries every pair, and has no index.

@@ -8,8 +8,9 @@ import splitmix
 import ./digest { Digest, Level, Signature, Symbol, max_level, max_pieces, min_level, symbol_bits }
 
 // The rolling hash moves up two bits for each byte, so its lowest bits depend on very few bytes.
-// Cuts are chosen by the bits from here up, which depend on at least the last nine.
-const first_cut_bit = 16
+// Cuts are chosen by the bits from here up, which depend on the last 15 to 32. With fewer, a common
+// word can decide most of a text's cuts.
+const first_cut_bit = 28
 
 // A long run of one byte settles the rolling hash at -1/3 of that byte's number. The numbers are
 // chosen so that this is never a cut, or padding would crowd every other piece out of the digest.

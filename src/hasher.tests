@@ -12,7 +12,7 @@ fn plain_hash_at(contents: [u8], last: Int) -> u64 {
 }
 
 fn plain_is_cut(hash: u64, level: Int) -> Bool {
-  level <= 40 and (hash >> 16) % (u64(1) << level) == 0
+  level <= 35 and (hash >> 28) % (u64(1) << level) == 0
 }
 
 fn plain_signature(hashes: [u64], level: Int) -> Signature {
@@ -75,12 +75,12 @@ test "the piece size doubles just when the signature would get too long" {
 
 test "an empty file has no pieces" { expect digest_of([]).text() == "0:16::::" }
 
-// Until the run's tenth byte, the bits that choose the lowest cuts still depend on what came
+// Until the run's 15th byte, the bits that choose the lowest cuts still depend on what came
 // before.
 test "a run of one byte is never cut once the hash has settled" {
   var hasher = Hasher.new()
   hasher.add(List.filled(500, u8(each(0..256))))
-  expect hasher.level == 4 and hasher.cuts.all(cut => cut.position.offset < 10)
+  expect hasher.level == 4 and hasher.cuts.all(cut => cut.position.offset < 15)
 }
 
 // Returns 32 bytes after which the rolling hash is zero. Each byte clears two more of its bits.
@@ -100,6 +100,6 @@ fn bytes_that_hash_to_zero() -> List<u8> {
 test "a file that's crafted to be cut at every level still has a digest" {
   crafted = bytes_that_hash_to_zero()
   contents = List.filled_by(32 * 300, at => crafted[at % 32])
-  expect digest_of(contents).level == 41
+  expect digest_of(contents).level == 36
   expect digest_of(contents) == plain_digest(contents)
 }

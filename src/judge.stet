@@ -6,6 +6,9 @@ import ./runs { runs_of }
 // With fewer pieces than this, a large heap would have matches by chance.
 const min_pieces = 12
 
+// A shorter file only has that many if they're a few bytes each.
+const min_size = 192
+
 // A file of this size has 48 pieces on average, so if it has too few, its length isn't the reason.
 const ample_size = 768
 
@@ -21,6 +24,7 @@ pub type Verdict = incomparable | unjudged | similar(Percent)
 
 pub fn doubt_about(digest: Digest) -> Doubt? {
   finest = digest.signatures[0]
+  if digest.size < min_size { return :too_short }
   if finest.size < min_pieces and digest.size < ample_size { return :too_short }
   if is_telling(finest) { none } else { :too_repetitive }
 }

@@ -35,10 +35,11 @@ test "short and repetitive files are doubted" {
     == :too_repetitive
 }
 
-test "twelve pieces are enough, and a third of the runs may be repeats" {
+test "192 bytes and twelve pieces are enough, and a third of the runs may be repeats" {
   expect doubt_about(Digest.parse("767:16:ABCDEFGHIJK:::")) == :too_short
   expect doubt_about(Digest.parse("768:16:ABCDEFGHIJK:::")) == :too_repetitive
-  expect doubt_about(Digest.parse("200:16:ABCDEFGHIJKL:::")) is none
+  expect doubt_about(Digest.parse("191:16:ABCDEFGHIJKL:::")) == :too_short
+  expect doubt_about(Digest.parse("192:16:ABCDEFGHIJKL:::")) is none
   expect doubt_about(Digest.parse("200:16:ABCDEFGHABCDEFGH:::")) is none
   expect doubt_about(Digest.parse("200:16:ABCDEFGHABCDEFGHA:::")) == :too_repetitive
 }

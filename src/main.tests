@@ -99,12 +99,12 @@ test "group sorts a heap from its digests alone" with scenarios {
     expected = """
       Family 1
            largest       9000  heap/essay
-               88%       8994  heap/essay-edited
+               90%       8994  heap/essay-edited
                83%       7500  heap/essay-cut
 
       Family 2
            largest       2000  heap/letter
-               86%       1994  heap/letter-edited
+               88%       1994  heap/letter-edited
 
       In no family
                          9000  heap/memo
