@@ -1,0 +1,71 @@
+#!/usr/bin/env python3
+"""Plants relatives and fragments among real files, and checks what the built program finds."""
+import os
+import random
+import subprocess
+
+PROGRAM = os.environ["PROGRAM"]
+ORIGINALS = 500
+
+rng = random.Random(1)
+vocabulary = [bytes(rng.choices(b"etaoinshrdlucmfw", k=rng.randint(2, 9))) for _ in range(3000)]
+weights = [1 / rank for rank in range(1, len(vocabulary) + 1)]
+
+
+def prose(size):
+    """All the files draw on the same common words, as drafts by one writer would."""
+    return b" ".join(rng.choices(vocabulary, weights, k=size // 2))[:size]
+
+
+def edited(text, edits):
+    for _ in range(edits):
+        at = rng.randrange(len(text))
+        text = text[:at] + prose(rng.randrange(20)) + text[at + rng.randrange(20):]
+    return text
+
+
+def write(name, contents):
+    with open(f"heap/{name}", "wb") as file:
+        file.write(contents)
+
+
+def run(*arguments, input=None):
+    return subprocess.run([PROGRAM, *arguments], input=input, stdout=subprocess.PIPE, check=True).stdout
+
+
+os.mkdir("heap")
+for n in range(ORIGINALS):
+    text = prose(int(4000 * 2 ** rng.uniform(0, 5)))
+    start = rng.randrange(len(text) * 3 // 4)
+    write(f"{n}.original", text)
+    write(f"{n}.edited", edited(text, 10))
+    write(f"{n}.truncated", text[:len(text) * 4 // 5])
+    write(f"{n}.quarter", text[start:start + len(text) // 4])
+
+families, fragments = [], {}
+for section in run("group", input=run("digest", "heap")).decode().split("\n\n"):
+    heading, *rows = section.splitlines()
+    files = [tuple(row.split("heap/")[1].split(".")) for row in rows]
+    if heading.startswith("Family"):
+        families.append(files)
+    elif heading == "Likely fragments":
+        fragments = dict(zip(files[::2], files[1::2]))
+    else:
+        assert heading == "In no family", heading
+
+assert len(families) == ORIGINALS, len(families)
+for family in families:
+    assert len({number for number, _ in family}) == 1, f"strangers were linked: {family}"
+    assert {"original", "edited", "truncated"} <= {kind for _, kind in family}, family
+
+for part, whole in fragments.items():
+    assert part[0] == whole[0], f"{part} isn't from {whole}"
+missed = [n for n in range(ORIGINALS) if (str(n), "quarter") not in fragments]
+assert not missed, missed
+
+# A file of over 4 GiB, which takes no room on the disk.
+with open("huge", "wb") as file:
+    file.seek(1 << 32)
+    file.write(b"end")
+assert run("digest", "huge").startswith(b"4294967299:16:")
+os.remove("huge")
