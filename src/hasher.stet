@@ -3,7 +3,6 @@
 // A piece at level n ends wherever n chosen bits of the rolling hash are all zero. So a cut at one
 // level is also a cut at every level below it, and one short list of cuts describes them all. When
 // the list fills up, the lowest level is given up, along with the cuts that belong only to it.
-import arrays
 import splitmix
 import ./digest { Digest, Level, Signature, Symbol, max_level, max_pieces, min_level, symbol_bits }
 
@@ -14,7 +13,7 @@ const first_cut_bit = 28
 
 // A long run of one byte settles the rolling hash at -1/3 of that byte's number. The numbers are
 // chosen so that this is never a cut, or padding would crowd every other piece out of the digest.
-const byte_numbers: [u64; 256] = arrays.filled_by(byte => {
+const byte_numbers: List<u64> = List.filled_by(256, byte => {
   settled = splitmix.mix(u64(byte + 1) *% splitmix.increment) | (1 << first_cut_bit)
   0 -% (settled *% 3)
 })
@@ -84,7 +83,12 @@ pub fn Hasher.digest(self) -> Digest {
   Digest {
     size: @position.offset,
     level: @level,
-    signatures: arrays.filled_by(step => @signature(@level + step)),
+    signatures: [
+      @signature(@level),
+      @signature(@level + 1),
+      @signature(@level + 2),
+      @signature(@level + 3),
+    ],
   }
 }
 

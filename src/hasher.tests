@@ -32,11 +32,12 @@ fn plain_digest(contents: [u8]) -> Digest {
   hashes = List.filled_by(contents.size, at => plain_hash_at(contents, at))
   var level = 4
   while hashes.count(hash => plain_is_cut(hash, level)) > 191 { level += 1 }
-  Digest {
-    size: contents.size,
-    level,
-    signatures: arrays.filled_by(step => plain_signature(hashes, level + step)),
+  var digest = Digest { size: contents.size, level, signatures: [[], [], [], []] }
+  for step in 0..4 {
+    digest.signatures[step] = plain_signature(hashes, level + step)
   }
+
+  digest
 }
 
 type FileSize = Int where 0 <= it <= 15_000

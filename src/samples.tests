@@ -1,5 +1,4 @@
 // Made-up files for the other modules' tests.
-import arrays
 import random
 import ./digest { Digest, Signature, Symbol }
 import ./hasher { Hasher }
@@ -58,8 +57,10 @@ pub fn tangled_heap(seed: Int, size: HeapSize) -> List<Entry> {
     level = if rng.chance(0.6) { 6 } else { rng.between(4, 9) }
 
     // Each level has its own symbols, so a comparison at the wrong level finds nothing.
-    signatures: [Signature; 4] =
-      arrays.filled_by(step => { texts[file].map(symbol => Symbol(symbol ^ u8(level + step))) })
+    var signatures: [Signature; 4] = [[], [], [], []]
+    for step in 0..4 {
+      signatures[step] = texts[file].map(symbol => Symbol(symbol ^ u8(level + step)))
+    }
 
     Entry { name: "file{file}", digest: Digest { size: 16 * texts[file].size, level, signatures } }
   })
