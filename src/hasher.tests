@@ -74,6 +74,12 @@ test "the piece size doubles just when the signature would get too long" {
   expect hasher.digest() == plain_digest(contents[..at])
 }
 
+// People keep listings, so a change that alters this digest would spoil theirs.
+test "the digest of a known file doesn't change" {
+  numbers = List.filled_by(150, n => "{n + 1}\n").join("")
+  expect digest_of(numbers).text() == "492:16:68EtCSBcGDDTtLBp808WcHCW5:68CvTMLB87W5:TDB87W5:TDB8E"
+}
+
 test "an empty file has no pieces" { expect digest_of([]).text() == "0:16::::" }
 
 // Until the run's 15th byte, the bits that choose the lowest cuts still depend on what came

@@ -74,6 +74,11 @@ test "a listing that's damaged or missing stops the command" with scenarios {
       stderr: "akin: list: line 3: expected a digest, two spaces and a name\n",
     }
 
+    expect run_command(command, input: "9:17:A:A:A:A  a") == CommandResult {
+      exit_code: 2,
+      stderr: "akin: -: line 1: the piece size isn't a power of two from 16 to 2^36\n",
+    }
+
     expect run_command("{command} missing")
       == CommandResult { exit_code: 2, stderr: "akin: \"missing\": no such file or folder\n" }
   })

@@ -44,5 +44,12 @@ expect_text out '  odd/a\xffb'
 expect_exit 1 "$PROGRAM" digest missing
 expect_text err 'no such file or folder'
 
+# Every command says so if its output is lost.
+"$PROGRAM" digest heap odd > listing
+for arguments in 'digest heap' 'compare listing' 'group listing'; do
+  expect_exit 3 sh -c "\"\$PROGRAM\" $arguments > /dev/full"
+  expect_text err 'the output is incomplete'
+done
+
 expect_exit 0 "$PROGRAM" --help
 expect_text out usage
