@@ -16,3 +16,25 @@
    order the digests come.
 6. No file goes missing: each one is in the report, or else an error says why not.
 7. My files are only read, and never changed.
+
+## Other rules
+- A file is too short if it has under 192 bytes, or under 768 bytes and under 12 pieces. Otherwise
+  it's too repetitive if it has under 12 pieces, or over a third of its runs are repeats. So a text
+  that's written out twice is too repetitive, and so is a file of over 6 TiB or so, where pieces stop
+  growing.
+- A run of one byte, such as padding, stays in one piece however long it is.
+- `compare` says "incomparable" in preference to "too short or repetitive". It doesn't ask for a
+  shared run, so it can give 50% or more to a pair that `group` doesn't link.
+- Percentages are rounded down.
+- A fragment has fewer bytes than its source, at most 3/4 as many pieces, and a run in common with it.
+  Leaving out its two end pieces, it needs 12 that aren't repetitive, and 75% of them have to be found.
+- A fragment is listed once, with the closest match among the 16 highest-ranking files that hold it.
+  It also keeps its own row, in a family or in none.
+- Files rank by piece size, then number of pieces, then bytes, then name. The report is in that order,
+  except that a family's rows go by bytes.
+- In a folder, only regular files are digested, in order of name. Links, pipes and devices are passed
+  over in silence, but are read if the command line names them.
+- In a name, a backslash and any byte that isn't printable UTF-8 are written as `\xNN`.
+- `digest` goes on after a file that it can't read. `group` and `compare` stop at the first bad line,
+  and print no results. They pass over empty lines.
+- `group` counts a repeated line once. One name with two different digests counts as two files.
