@@ -41,6 +41,34 @@ test "what can't be read is reported, and the rest is still digested" with scena
   })
 }
 
+// The large file takes several reads, so some of these calls fail when part of it has been hashed.
+test "whichever call to the disk fails, a file has its whole digest or an error" with scenarios {
+  (large, small) = (prose(1, 30_000), prose(2, 300))
+  (large_line, small_line) = (line_for("heap/large", large), line_for("heap/small", small))
+  with_files([("heap/large", large), ("heap/small", small)], () => {
+    var blamed = Set<Text>()
+    for good_calls in 0..100 {
+      main_host().edit_disk(disk => { disk.failing_calls = [good_calls] })
+      result = run_command("digest heap")
+      if result.exit_code == 0 {
+        expect result == CommandResult { stdout: large_line + small_line }
+        break
+      }
+
+      expect result.exit_code == 1 and result.stderr.lines().size == 1
+      name = result.stderr.split('"').get(1) else panic("an error names its file")
+      blamed.add(name)
+      expect result.stdout == match name {
+        "heap/large" => small_line
+        "heap/small" => large_line
+        else => ""
+      }
+    }
+
+    expect blamed == Set.of(["heap", "heap/.", "heap/large", "heap/small"])
+  })
+}
+
 test "a reader that goes away ends the tool with 141" with scenarios {
   with_files([("a", "one")], () => {
     process = start_command("digest a")

@@ -44,6 +44,15 @@ expect_text out '  odd/a\xffb'
 expect_exit 1 "$PROGRAM" digest missing
 expect_text err 'no such file or folder'
 
+# Files are digested 4,096 at a time. Each one comes out in order, even after one that can't be read.
+mkdir many
+for n in $(seq 10001 18193); do printf '%s' "$n" > "many/$n"; done
+expect_exit 1 "$PROGRAM" digest missing many
+seq -f 'many/%g' 10001 18193 > expected
+cut -d ' ' -f 3 out | diff expected -
+tail -n 1 out > last
+"$PROGRAM" digest many/18193 | diff last -
+
 # Every command says so if its output is lost.
 "$PROGRAM" digest heap odd > listing
 for arguments in 'digest heap' 'compare listing' 'group listing'; do
