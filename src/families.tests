@@ -1,5 +1,5 @@
 import ./listing { Entry }
-import ./samples { HeapSize, have_run_in_common, tangled_heap }
+import ./samples { HeapKind, HeapSize, have_run_in_common, heap_of, real_heap, written_signature }
 
 fn family_names(lines: [Str], min_similarity: Percent = 50) -> List<Text> {
   catalog = Catalog.new(lines.map(line => Entry.parse(line)))
@@ -29,6 +29,15 @@ test "files that are too short aren't a family, even if they're identical" {
   expect family_names(["300:16:ABCDEFGHIJK:::  a", "300:16:ABCDEFGHIJK:::  b"]).is_empty()
 }
 
+test "the longest signature is linked to one that's just long enough, at each piece size" {
+  (percent, fewest) = each((0, 5), (3, 6), (50, 96), (51, 98), (100, 192))
+  (pieces, step) = (each(fewest - 1, fewest), each(1..4))
+  whole = written_signature(192)
+  coarser = ":".repeat(step) + whole[..pieces] + ":".repeat(3 - step)
+  (a, b) = ("9000:{16 << step}:{whole}:::  a", "3000:16:ABCDEFGHIJKL{coarser}  b")
+  expect family_names([a, b], percent).size == if pieces == fewest { 1 } else { 0 }
+}
+
 // The plain version tries every pair, and has no index.
 fn plain_families(entries: [Entry], min_similarity: Percent) -> List<List<FileId>> {
   var labels = List.filled_by(entries.size, file => file)
@@ -47,16 +56,24 @@ fn plain_families(entries: [Entry], min_similarity: Percent) -> List<List<FileId
 }
 
 test "the families are those that trying every pair gives" (
+  kind: HeapKind,
   seed: Int,
   size: HeapSize,
   min_similarity: Percent,
 ) {
-  catalog = Catalog.new(tangled_heap(seed, size))
+  catalog = Catalog.new(heap_of(kind, seed, size))
   expect find(catalog, min_similarity) == plain_families(catalog.judged, min_similarity)
 }
 
 test "so are those of full heaps, where the second round has work to do" {
-  catalog = Catalog.new(tangled_heap(each(0..8), 60))
+  catalog = Catalog.new(heap_of(each(HeapKind.all), each(0..8), 60))
   min_similarity = Percent(each(40, 60))
   expect find(catalog, min_similarity) == plain_families(catalog.judged, min_similarity)
+}
+
+test "real heaps have relatives with long signatures, and at different piece sizes" {
+  catalog = Catalog.new(real_heap(each(0..3), 60))
+  families = find(catalog, 50).map(family => family.map(file => catalog.judged[file].digest))
+  expect families.any(family => family.count(digest => digest.signatures[0].size > 128) >= 2)
+  expect families.any(family => family.any(digest => digest.level != family[0].level))
 }

@@ -1,5 +1,5 @@
 import ./listing { Entry }
-import ./samples { HeapSize, digest_of, edited, have_run_in_common, prose, tangled_heap }
+import ./samples { HeapKind, HeapSize, digest_of, edited, have_run_in_common, heap_of, prose }
 
 fn described(take entries: List<Entry>) -> List<Text> {
   catalog = Catalog.new(entries)
@@ -47,6 +47,13 @@ test "a fragment is smaller, has at most 3/4 as many pieces, and 3/4 of it has t
   expect described([whole, Entry.parse("300:16:0CDEFGxIxKxMx0:::  part")]).is_empty()
 }
 
+test "the longest signature holds a fragment of up to 144 pieces" {
+  (symbols, pieces) = (samples.written_signature(192), each(14, 144, 145))
+  whole = Entry.parse("9000:128:{symbols}:::  whole")
+  part = Entry.parse("3000:16:ABCDEFGHIJKL:::{symbols[192 - pieces..]}  part")
+  expect described([whole, part]).size == if pieces <= 144 { 1 } else { 0 }
+}
+
 test "too few pieces, or repeated ones, aren't evidence" {
   whole = Entry.parse("9000:32:ABCDEFGHIJKLMNOPQRSTUVWXYZ010101010101:::  whole")
   pieces = each("ABCDEFGHIJKLM", "x010101010101x")
@@ -83,12 +90,16 @@ fn plain_fragments(entries: [Entry]) -> List<Fragment> {
   found
 }
 
-test "the fragments are those that trying every pair gives" (seed: Int, size: HeapSize) {
-  catalog = Catalog.new(tangled_heap(seed, size))
+test "the fragments are those that trying every pair gives" (
+  kind: HeapKind,
+  seed: Int,
+  size: HeapSize,
+) {
+  catalog = Catalog.new(heap_of(kind, seed, size))
   expect find(catalog) == plain_fragments(catalog.judged)
 }
 
 test "so are those of full heaps, which have some" {
-  catalog = Catalog.new(tangled_heap(each(0..8), 60))
+  catalog = Catalog.new(heap_of(each(HeapKind.all), each(0..8), 60))
   expect find(catalog) == plain_fragments(catalog.judged) and not find(catalog).is_empty()
 }

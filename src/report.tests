@@ -1,12 +1,13 @@
 import random
-import ./samples { HeapSize, tangled_heap }
+import ./samples { HeapKind, HeapSize, heap_of }
 
 test "each file has exactly one row, apart from the list of fragments" (
+  kind: HeapKind,
   seed: Int,
   size: HeapSize,
   min_similarity: Percent,
 ) {
-  entries = tangled_heap(seed, size)
+  entries = heap_of(kind, seed, size)
   report = groups(entries, min_similarity)
   sections =
     report.split_text("\n\n").filter(section => not section.starts_with("Likely fragments"))
@@ -16,8 +17,12 @@ test "each file has exactly one row, apart from the list of fragments" (
   }
 }
 
-test "shuffling or repeating the digests changes nothing" (seed: Int, size: HeapSize) {
-  entries = tangled_heap(seed, size)
+test "shuffling or repeating the digests changes nothing" (
+  kind: HeapKind,
+  seed: Int,
+  size: HeapSize,
+) {
+  entries = heap_of(kind, seed, size)
   var shuffled = entries + entries[..size / 2], rng = random.new(seed)
   rng.shuffle(edit shuffled)
   expect groups(shuffled, 50) == groups(entries, 50)

@@ -66,16 +66,54 @@ pub fn tangled_heap(seed: Int, size: HeapSize) -> List<Entry> {
   })
 }
 
+// Returns the real digests of files that are mostly edited, cut, extended or spliced from earlier
+// ones. They have up to 192 pieces, and about half as many at each larger piece size.
+pub fn real_heap(seed: Int, size: HeapSize) -> List<Entry> {
+  var rng = random.new(seed), files = List<List<u8>>()
+  for _ in 0..size {
+    var contents = prose(rng.below(1 << 40), rng.between(1000, 2000) << rng.below(6))
+    if rng.choice(files) is some(a) and rng.choice(files) is some(b) {
+      match rng.below(8) {
+        0 => {}
+        1 => contents = a[..a.size / 2] + b[b.size / 2..]
+        2 | 3 => contents = copy a[rng.below(a.size / 2 + 1)..a.size - rng.below(a.size / 2 + 1)]
+        4 => contents = a + contents.first_items(rng.below(a.size + 1))
+        else => if a.size > 500 { contents = edited(rng.below(1 << 40), a, rng.below(25)) }
+      }
+    }
+
+    files.push(contents)
+  }
+
+  List.filled_by(size, file => Entry { name: "file{file}", digest: digest_of(files[file]) })
+}
+
+pub type HeapKind = tangled | real
+
+pub fn heap_of(kind: HeapKind, seed: Int, size: HeapSize) -> List<Entry> {
+  match kind {
+    :tangled => tangled_heap(seed, size)
+    :real => real_heap(seed, size)
+  }
+}
+
+// Returns a signature with no repeated runs, as a digest writes it.
+pub fn written_signature(size: Size) -> Text {
+  var rng = random.new(1)
+  signature = List.filled_by(size, _ => Symbol(u8(rng.below(64))))
+  text = Digest { size: 0, level: 4, signatures: [[], [], [], signature] }.text()
+  text.last_bytes(size)
+}
+
 // Whether the digests have five symbols in a row in common, at the finest piece size that both
 // have.
 pub fn have_run_in_common(a: Digest, b: Digest) -> Bool {
   level = max(a.level, b.level)
   ours = a.signatures.get(level - a.level) else return false
   theirs = b.signatures.get(level - b.level) else return false
+  (our_bytes, their_bytes) = (ours.map(symbol => u8(symbol)), theirs.map(symbol => u8(symbol)))
   for at in 0..ours.size - 4 {
-    if theirs.map(symbol => u8(symbol)).contains(ours[at..at + 5].map(symbol => u8(symbol))) {
-      return true
-    }
+    if their_bytes.contains(our_bytes[at..at + 5]) { return true }
   }
 
   false
