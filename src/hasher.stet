@@ -3,8 +3,12 @@
 // A piece at level n ends wherever n chosen bits of the rolling hash are all zero. So a cut at one
 // level is also a cut at every level below it, and one short list of cuts describes them all. When
 // the list fills up, the lowest level is given up, along with the cuts that belong only to it.
+part proofs/hasher
+
 import splitmix
-import ./digest { Digest, Level, Signature, Symbol, max_level, max_pieces, min_level, symbol_bits }
+import ./digest {
+  Digest, Level, Signature, Symbol, max_level, max_pieces, min_level, signature_count, symbol_bits,
+}
 
 // The rolling hash moves up two bits for each byte, so its lowest bits depend on very few bytes.
 // Cuts are chosen by the bits from here up, which depend on the last 15 to 32. With fewer, a common
@@ -30,30 +34,85 @@ pub type Hasher {
   position: Position = Position {},
   level: Level = min_level,
   cuts: List<Cut> = [],
+  pub readonly contents: ProofOnly<List<u8>> = proof_only([]),
+}
+  // The state depends on the bytes that have been added, and not on how they were divided.
+  claim @position.offset == @contents.size
+  claim @rolling == hash_of(@contents) and @position.total == total_of(@contents)
+  claim @cuts == cuts_in(@contents, @level)
+  claim is_level_of(@level, @contents)
+
+pub fn Hasher.new() -> Hasher {
+  claim result.contents.is_empty()
+
+  Hasher {}
 }
 
-pub fn Hasher.new() -> Hasher { Hasher {} }
-
 pub fn Hasher.add(edit self, bytes: [u8]) {
+  claim @contents == old @contents + bytes
+
   var rest = bytes
   while not rest.is_empty() {
-    (count, rolling, total) = roll_to_cut(rest, @rolling, @position.total, cut_mask(@level))
+    invariant @contents + rest == old @contents + bytes
+    invariant @position.offset == @contents.size
+    invariant @rolling == hash_of(@contents) and @position.total == total_of(@contents)
+    invariant @cuts == cuts_in(@contents, @level)
+    invariant is_level_of(@level, @contents)
+
+    (count, rolling, total) =
+      roll_to_cut(rest, @rolling, @position.total, cut_mask(@level), @contents)
+    spec before = @contents
+    proof cuts_after_a_roll(@contents, rest, count, @level)
+    @contents = proof_only(@contents + rest[..count])
     rest = rest[count..]
     @rolling = rolling
     @position = Position { offset: @position.offset + count, total }
     level = cut_level(rolling)
-    if level >= @level { @cut(Cut { position: @position, level }) }
+    if level >= @level { @cuts.push(Cut { position: @position, level }) }
+    prove @cuts == cuts_in(@contents, @level)
+
+    // This leaves room for the piece after the last cut.
+    while @cuts.size >= max_pieces {
+      invariant @cuts == cuts_in(@contents, @level)
+      invariant @level == min_level or cuts_in(@contents, @level - 1).size >= max_pieces
+
+      next_level = @level + 1
+      proof cuts_nest(@contents, @level, next_level)
+      @cuts.retain(kept => kept.level >= next_level)
+      @level = next_level
+    }
   }
 }
 
 // Rolls on to the next cut or the end, and returns how many bytes that took, and the new state.
-simd fn roll_to_cut(bytes: [u8], hash: u64, sum: u32, mask: u64) -> (Size, u64, u32) {
+simd fn roll_to_cut(
+  bytes: [u8],
+  hash: u64,
+  sum: u32,
+  mask: u64,
+  before: ProofOnly<List<u8>>,
+) -> (Size, u64, u32) {
+  proved require hash == hash_of(before) and sum == total_of(before)
+  claim min(1, bytes.size) <= result.0 <= bytes.size
+  claim result.1 == hash_of(before + bytes[..result.0])
+  claim result.2 == total_of(before + bytes[..result.0])
+  claim every n in 1..result.0 { hash_of(before + bytes[..n]) & mask != 0 }
+
   var rolling = hash, total = sum, at: Size = 0
   while at + 2 <= bytes.size {
+    invariant rolling == hash_of(before + bytes[..at]) and total == total_of(before + bytes[..at])
+    invariant every n in 1..=at { hash_of(before + bytes[..n]) & mask != 0 }
+
+    proof one_more_byte(before, bytes, at)
+    proof one_more_byte(before, bytes, at + 1)
+
     // The hash after two bytes doesn't wait for the hash after one, which halves the longest chain.
     first = byte_numbers[Int(bytes[at])]
     halfway = roll(rolling, first)
     rolling = (rolling <<% 4) +% roll(first, byte_numbers[Int(bytes[at + 1])])
+    prove rolling == roll(halfway, byte_numbers[Int(bytes[at + 1])]) by bits
+    prove halfway == hash_of(before + bytes[..at + 1])
+    prove rolling == hash_of(before + bytes[..at + 2])
     total = total +% window_hash(halfway)
     if halfway & mask == 0 { return (at + 1, halfway, total) }
     total = total +% window_hash(rolling)
@@ -62,6 +121,7 @@ simd fn roll_to_cut(bytes: [u8], hash: u64, sum: u32, mask: u64) -> (Size, u64, 
   }
 
   if at < bytes.size {
+    proof one_more_byte(before, bytes, at)
     rolling = roll(rolling, byte_numbers[Int(bytes[at])])
     total = total +% window_hash(rolling)
   }
@@ -80,6 +140,8 @@ inline fn window_hash(rolling: u64) -> u32 {
 
 // Returns the digest of the bytes that have been added so far.
 pub fn Hasher.digest(self) -> Digest {
+  claim is_digest_of(result, @contents)
+
   Digest {
     size: @position.offset,
     level: @level,
@@ -99,20 +161,16 @@ fn cut_level(rolling: u64) -> Int {
   min((rolling >> first_cut_bit).trailing_zeros(), max_level - 1)
 }
 
-fn Hasher.cut(edit self, cut: Cut) {
-  @cuts.push(cut)
-
-  // This leaves room for the piece after the last cut.
-  while @cuts.size >= max_pieces {
-    next_level = @level + 1
-    @cuts.retain(kept => kept.level >= next_level)
-    @level = next_level
-  }
-}
-
 fn Hasher.signature(self, level: Int) -> Signature {
+  proved require level >= @level
+  claim result == signature_of(@contents, level)
+
+  proof cuts_nest(@contents, @level, level)
   var symbols = List<Symbol>(), start = Position {}
-  for cut in @cuts {
+  for at, cut in @cuts {
+    invariant symbols == symbols_up_to(@cuts[..at].filter(each => each.level >= level))
+    invariant start == end_of(@cuts[..at].filter(each => each.level >= level))
+
     if cut.level < level { continue }
     symbols.push(symbol_of_piece(start, cut.position))
     start = cut.position
@@ -124,4 +182,69 @@ fn Hasher.signature(self, level: Int) -> Signature {
 
 fn symbol_of_piece(start: Position, end: Position) -> Symbol {
   u8(splitmix.mix(u64(end.total -% start.total)) >> (64 - symbol_bits))
+}
+
+// What a file's digest is, in terms of its bytes alone.
+pub spec fn is_digest_of(digest: Digest, contents: [u8]) -> Bool {
+  digest.size == contents.size
+    and is_level_of(digest.level, contents)
+    and every step in 0..signature_count {
+      digest.signatures[step] == signature_of(contents, digest.level + step)
+    }
+}
+
+pub proof fn a_file_has_one_digest(contents: [u8], a: Digest, b: Digest) {
+  require is_digest_of(a, contents), is_digest_of(b, contents)
+  claim a == b
+
+  if a.level < b.level { cuts_nest(contents, a.level, b.level - 1) }
+  if b.level < a.level { cuts_nest(contents, b.level, a.level - 1) }
+}
+
+// The lowest level whose pieces fit in a signature.
+spec fn is_level_of(level: Level, contents: [u8]) -> Bool {
+  cuts_in(contents, level).size < max_pieces
+    and (level == min_level or cuts_in(contents, level - 1).size >= max_pieces)
+}
+
+spec fn signature_of(contents: [u8], level: Int) -> [Symbol] {
+  cuts = cuts_in(contents, level)
+  end = position_after(contents)
+  last_piece = if end_of(cuts).offset < end.offset {
+    [symbol_of_piece(end_of(cuts), end)]
+  } else {
+    []
+  }
+
+  symbols_up_to(cuts) + last_piece
+}
+
+spec fn symbols_up_to(cuts: [Cut]) -> [Symbol] {
+  last = cuts.last() else return []
+  earlier = cuts[..cuts.size - 1]
+  symbols_up_to(earlier) + [symbol_of_piece(end_of(earlier), last.position)]
+}
+
+spec fn end_of(cuts: [Cut]) -> Position {
+  if cuts.last() is some(cut) { cut.position } else { Position {} }
+}
+
+spec fn cuts_in(contents: [u8], level: Int) -> [Cut] {
+  if contents.is_empty() { return [] }
+  cut = Cut { position: position_after(contents), level: cut_level(hash_of(contents)) }
+  cuts_in(contents[..contents.size - 1], level) + if cut.level >= level { [cut] } else { [] }
+}
+
+spec fn position_after(contents: [u8]) -> Position {
+  Position { offset: min(contents.size, 1 << 56), total: total_of(contents) }
+}
+
+spec fn total_of(contents: [u8]) -> u32 {
+  if contents.is_empty() { return 0 }
+  total_of(contents[..contents.size - 1]) +% window_hash(hash_of(contents))
+}
+
+spec fn hash_of(contents: [u8]) -> u64 {
+  last = contents.last() else return 0
+  roll(hash_of(contents[..contents.size - 1]), byte_numbers[Int(last)])
 }
