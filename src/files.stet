@@ -3,8 +3,8 @@ import cores
 import file_trees
 import io
 import system
-import ./digest
-import ./hasher { Hasher }
+import ./digest { Digest }
+import ./hasher { Hasher, is_digest_of }
 import ./listing { Entry }
 
 // A batch is printed before the next is begun, so that a long run shows its results as it goes.
@@ -46,25 +46,67 @@ fn names_below(folder: Path, on_failure: fn(io.Error)) -> List<Text> {
 
 // Passes on one outcome for each source, in order.
 pub fn digest_each<E>(sources: [Source], handle: fn(Outcome) fails E) {
-  for batch in sources.chunks(batch_size) {
-    for outcome in cores.map(batch, source => digest_source(source)) { handle(outcome) }
+  claim if succeeds { pass_on.calls.size == sources.size }
+
+  for start in 0..sources.size by batch_size {
+    invariant pass_on.calls.size == start
+
+    batch = sources[start..].first_items(batch_size)
+    for at, outcome in cores.map(batch, source => digest_source(source)) {
+      invariant pass_on.calls.size == start + at
+
+      pass_on(outcome, handle)
+    }
   }
 }
 
+// A claim can count the calls of a function, but not those of a parameter.
+fn pass_on<E>(outcome: Outcome, handle: fn(Outcome) fails E) { handle(outcome) }
+
 fn digest_source(source: Source) -> Outcome {
-  var hasher = Hasher.new()
-  {
-    var reader = io.reader_or_stdin(source.path)
-    while reader.fill(1) > 0 {
-      hasher.add(reader.buffered())
-      reader.skip(reader.buffered().size)
-    }
-  } catch error {
-    return :failed(error)
+  // A file gets a digest exactly when it's been opened and read to its end.
+  claim (result is :digested(_)) == (read_digest returned _)
+  claim if result is :digested(entry) {
+    any read_digest(_) returned digest { entry.digest == digest }
   }
 
-  name = listing.escape_name(system.raw_name_bytes(source.name))
-  :digested(Entry { name, digest: hasher.digest() })
+  claim never uses files except [files.read]
+  claim every contents: List<u8> {
+    if result is :digested(entry)
+        and source.path is some(path)
+        and io.holds(path.display(), contents) {
+      is_digest_of(entry.digest, contents)
+    }
+  }
+
+  digest = read_digest(io.reader_or_stdin(source.path)) catch error { return :failed(error) }
+  :digested(Entry { name: listing.escape_name(system.raw_name_bytes(source.name)), digest })
+}
+
+fn read_digest(take reader: io.Reader) -> Digest {
+  proved require reader.position() == 0 and reader.end == system.no_limit
+
+  // It's the digest of all the bytes, however the reads divide them.
+  claim every contents: List<u8> {
+    if succeeds and io.holds(old reader.name, contents) { is_digest_of(result, contents) }
+  }
+
+  claim if succeeds { io.Reader.fill never failed }
+
+  var hasher = Hasher.new()
+  while reader.fill(1) > 0 {
+    invariant reader.name == old reader.name and reader.end == system.no_limit
+    invariant every contents: List<u8> {
+      if io.holds(reader.name, contents) {
+        reader.position() <= contents.size and hasher.contents == contents[..reader.position()]
+      }
+    }
+
+    hasher.add(reader.buffered())
+    reader.skip(reader.buffered().size)
+  }
+
+  hasher.digest()
 }
 
 // Blank lines are passed over. Any other line has to be an entry.

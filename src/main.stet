@@ -5,6 +5,9 @@ import ./judge { Percent }
 import ./listing { Entry }
 import ./report
 
+// Files are only read, whatever the limits in package.stet allow.
+claim never uses files except [files.read]
+
 // Gives each file a short digest, and finds related files from the digests alone.
 type Command =
   | digest(paths: Paths)  // print a digest for each file, and each file below a folder
@@ -31,6 +34,8 @@ const output_lost: u8 = 3
 
 // A file that can't be read is reported, and the rest are still digested.
 fn print_digests(paths: Paths) -> u8 {
+  claim (result == 0) == (io.report never called)
+
   var exit_code: u8 = 0, sources = List<Source>()
   for path in paths {
     found = files.expand(source_of(path), error => {
