@@ -1,5 +1,5 @@
 // What can be told about files from their digests.
-import ./digest { Digest, Signature, signature_count }
+import ./digest { Digest, Signature, Symbol, signature_count }
 import ./distance
 import ./runs { runs_of }
 
@@ -43,13 +43,14 @@ pub fn compare(a: Digest, b: Digest) -> Verdict {
   claim (result is :incomparable) == not have_piece_size_in_common(a, b)
   claim if result is :similar(_) { doubt_about(a) is none and doubt_about(b) is none }
   claim if result is :unjudged { doubt_about(a) is not none or doubt_about(b) is not none }
+  claim if result is :similar(percent) { percent == similarity_by_edits(a, b) }
   claim if a == b and doubt_about(a) is none { result == :similar(100) }
 
   percent = similarity(a, b) else return :incomparable
   if doubt_about(a) is none and doubt_about(b) is none { :similar(percent) } else { :unjudged }
 }
 
-spec fn have_piece_size_in_common(a: Digest, b: Digest) -> Bool {
+pub spec fn have_piece_size_in_common(a: Digest, b: Digest) -> Bool {
   any i in 0..signature_count {
     any j in 0..signature_count { a.level + i == b.level + j }
   }
@@ -58,21 +59,54 @@ spec fn have_piece_size_in_common(a: Digest, b: Digest) -> Bool {
 pub proof fn order_is_ignored(a: Digest, b: Digest) {
   claim compare(a, b) == compare(b, a)
   claim similarity(a, b) == similarity(b, a)
+
+  distance.is_a_distance(compared_with(a, b), compared_with(b, a))
 }
 
 // The share of the longer signature that needs no edit, at the smallest piece size that both
 // digests have. It's none if they have no piece size in common.
 pub fn similarity(a: Digest, b: Digest) -> Percent? {
+  claim (result is not none) == have_piece_size_in_common(a, b)
+  claim if result is some(percent) { percent == similarity_by_edits(a, b) }
+
+  // Files that differ in any piece never get 100%, and a short one isn't much like a long one.
+  spec ours = compared_with(a, b)
+  spec theirs = compared_with(b, a)
+  claim if result is some(percent) { (percent == 100) == (ours == theirs) }
+  claim if result is some(percent) {
+    percent * max(ours.size, theirs.size) <= 100 * min(ours.size, theirs.size)
+  }
+
   level = max(a.level, b.level)
   if level - min(a.level, b.level) >= signature_count { return none }
   percent_alike(a.signatures[level - a.level], b.signatures[level - b.level])
 }
 
 fn percent_alike(a: Signature, b: Signature) -> Percent {
+  claim result == share_unedited(a, b)
+  claim (result == 100) == (a == b)
+  claim result * max(a.size, b.size) <= 100 * min(a.size, b.size)
+
+  proof distance.is_a_distance(a, b)
   edits = distance.between(a, b)
   if edits == 0 { return 100 }
   longer = max(a.size, b.size)
   100 * (longer - edits) / longer
+}
+
+pub spec fn similarity_by_edits(a: Digest, b: Digest) -> Int {
+  share_unedited(compared_with(a, b), compared_with(b, a))
+}
+
+// This digest's signature at the smallest piece size that the other has too.
+pub spec fn compared_with(digest: Digest, other: Digest) -> [Symbol] {
+  step = max(other.level - digest.level, 0)
+  if step < signature_count { digest.signatures[step] } else { [] }
+}
+
+spec fn share_unedited(a: [Symbol], b: [Symbol]) -> Int {
+  longer = max(a.size, b.size)
+  if longer == 0 { 100 } else { 100 * (longer - distance.edit_distance(a, b)) / longer }
 }
 
 // The share of `part` that's found in one stretch of `whole`, at the finest piece size of `whole`.
