@@ -1,7 +1,7 @@
 // What can be told about files from their digests.
 import ./digest { Digest, Signature, Symbol, signature_count }
 import ./distance
-import ./runs { runs_of }
+import ./runs { run_at, run_count, runs_of }
 
 // With fewer pieces than this, a large heap would have matches by chance.
 const min_pieces = 12
@@ -23,6 +23,10 @@ pub table Doubt  | heading: Str {
 pub type Verdict = incomparable | unjudged | similar(Percent)
 
 pub fn doubt_about(digest: Digest) -> Doubt? {
+  claim (result is none) == can_be_judged(digest)
+  claim (result == :too_short)
+    == (digest.size < 192 or (digest.size < 768 and digest.signatures[0].size < 12))
+
   finest = digest.signatures[0]
   if digest.size < min_size { return :too_short }
   if finest.size < min_pieces and digest.size < ample_size { return :too_short }
@@ -32,11 +36,26 @@ pub fn doubt_about(digest: Digest) -> Doubt? {
 // Repeats may make up a third of a signature. Much more, and two unrelated files would be similar
 // just for having the same filler.
 fn is_telling(signature: Signature) -> Bool {
+  claim result == has_variety(signature)
+
   var runs = runs_of(signature)
-  run_count = runs.size
+  prove runs == range_list(0, run_count(signature)).map(at => run_at(signature, at))
+  count = runs.size
   runs.sort()
   runs.dedup()
-  signature.size >= min_pieces and 3 * runs.size >= 2 * run_count
+  signature.size >= min_pieces and 3 * runs.size >= 2 * count
+}
+
+pub spec fn can_be_judged(digest: Digest) -> Bool {
+  digest.size >= 192 and has_variety(digest.signatures[0])
+}
+
+// It has 12 pieces or more, and at most a third of its runs are repeats.
+spec fn has_variety(signature: [Symbol]) -> Bool {
+  opaque
+
+  runs = range_list(0, run_count(signature)).map(at => run_at(signature, at))
+  signature.size >= 12 and 3 * (runs.size - runs.sorted().deduped().size) <= runs.size
 }
 
 pub fn compare(a: Digest, b: Digest) -> Verdict {
@@ -112,6 +131,8 @@ spec fn share_unedited(a: [Symbol], b: [Symbol]) -> Int {
 // The share of `part` that's found in one stretch of `whole`, at the finest piece size of `whole`.
 // It's none if `part` doesn't have that piece size, or has too little there to tell by.
 pub fn share_found(part: Digest, whole: Digest) -> Percent? {
+  claim result == share_by_edits(part, whole)
+
   pieces = try part.signatures.get(whole.level - part.level)
   if pieces.size < min_pieces + 2 { return none }
 
@@ -119,4 +140,13 @@ pub fn share_found(part: Digest, whole: Digest) -> Percent? {
   inner: Signature = copy pieces[1..pieces.size - 1]
   if not is_telling(inner) { return none }
   100 * (inner.size - distance.within(inner, whole.signatures[0])) / inner.size
+}
+
+pub spec fn share_by_edits(part: Digest, whole: Digest) -> Int? {
+  if whole.level < part.level or not have_piece_size_in_common(part, whole) { return none }
+  pieces = compared_with(part, whole)
+  if pieces.size < 14 { return none }
+  inner = pieces[1..pieces.size - 1]
+  if not has_variety(inner) { return none }
+  100 * (inner.size - distance.distance_within(inner, whole.signatures[0])) / inner.size
 }
