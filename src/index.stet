@@ -2,7 +2,7 @@
 import parallel
 import ./digest { Signature }
 import ./listing { Entry }
-import ./runs { Run, run_bits, runs_of }
+import ./runs { Run, has_run, run_at, run_bits, run_count, runs_of }
 
 // A file's position in the list that was indexed.
 pub type FileId = u32
@@ -12,36 +12,133 @@ pub data Posting { run: Run, file: FileId }
 // The positions from `start` up to `end`.
 pub data Span { start: Size, end: Size }
 
-// The postings are sorted by run and then by file. Runs are hashes already, so their top bits
-// spread them evenly over the buckets, and most lookups touch two cache lines.
+// Runs are hashes already, so their top bits spread them evenly over the buckets, and most lookups
+// touch two cache lines.
 pub type Index {
   pub readonly postings: List<Posting>,
   bucket_starts: List<Size>,
   bucket_shift: Int where 0 <= it <= run_bits,
 }
-
-pub fn Index.new(entries: [Entry]) -> Index {
-  var postings = List<Posting>()
-  postings.reserve(entries.sum(entry => entry.digest.signatures[0].size))
-  for file, entry in entries {
-    for run in runs_of(entry.digest.signatures[0]) {
-      postings.push(Posting { run, file: u32(file) })
-    }
+  claim is_in_order(@postings)
+  claim @bucket_starts.size == (1 << (run_bits - @bucket_shift)) + 1
+  claim every bucket, start in @bucket_starts {
+    is_bucket_start(@postings, @bucket_shift, bucket, start)
   }
 
-  parallel.sort_by_int(edit postings, posting => posting.run)
+// By run, and then by file.
+pub spec fn is_in_order(postings: [Posting]) -> Bool {
+  every j in 0..postings.size {
+    every i in 0..j {
+      postings[i].run < postings[j].run
+        or (postings[i].run == postings[j].run and postings[i].file <= postings[j].file)
+    }
+  }
+}
+
+spec fn is_bucket_start(postings: [Posting], shift: Int, bucket: Int, start: Int) -> Bool {
+  0 <= shift <= run_bits
+    and start <= postings.size
+    and every at, posting in postings { (at < start) == (posting.run >> shift < bucket) }
+}
+
+// There's a posting for each run in each file's finest signature, and for nothing else.
+pub spec fn are_postings_of(postings: [Posting], entries: [Entry]) -> Bool {
+  (every posting in postings {
+    posting.file < entries.size and has_run(entries[posting.file].digest.signatures[0], posting.run)
+  })
+    and every file, entry in entries {
+      every at in 0..run_count(entry.digest.signatures[0]) {
+        has_posting(postings, run_at(entry.digest.signatures[0], at), file)
+      }
+    }
+}
+
+pub spec fn has_posting(postings: [Posting], run: Run, file: Int) -> Bool {
+  any posting in postings { posting.run == run and posting.file == file }
+}
+
+pub fn Index.new(entries: [Entry]) -> Index {
+  claim are_postings_of(result.postings, entries)
+
+  var postings = postings_of(entries)
+  parallel.sort_by_int(edit postings, posting => sort_key(posting.run, posting.file))
 
   // A bucket has four to eight postings on average.
   bucket_bits = min(u64(postings.size / 8).bit_width(), run_bits)
   bucket_shift = run_bits - bucket_bits
-  var bucket_starts = List.filled((1 << bucket_bits) + 1, Size(0))
-  for posting in postings { bucket_starts[Int(posting.run >> bucket_shift) + 1] += 1 }
-  for bucket in 1..bucket_starts.size { bucket_starts[bucket] += bucket_starts[bucket - 1] }
+  bucket_starts = starts_of_buckets(postings, bucket_shift)
   Index { postings, bucket_starts, bucket_shift }
+}
+
+fn postings_of(entries: [Entry]) -> List<Posting> {
+  claim are_postings_of(result, entries)
+  claim every j in 0..result.size {
+    every i in 0..j { result[i].file <= result[j].file }
+  }
+
+  var postings = List<Posting>()
+  postings.reserve(entries.sum(entry => entry.digest.signatures[0].size))
+  for file, entry in entries {
+    invariant are_postings_of(postings, entries[..file])
+    invariant every j in 0..postings.size {
+      every i in 0..j { postings[i].file <= postings[j].file }
+    }
+
+    runs = runs_of(entry.digest.signatures[0])
+    spec before = postings
+    for at, run in runs {
+      invariant postings.size == before.size + at and postings[..before.size] == before
+      invariant every i in before.size..postings.size {
+        postings[i].run == runs[i - before.size] and postings[i].file == file
+      }
+
+      postings.push(Posting { run, file: u32(file) })
+    }
+
+    prove every at in 0..runs.size {
+      postings[before.size + at].run == runs[at] and has_posting(postings, runs[at], file)
+    }
+
+    prove every at, posting in before { postings[at] == posting }
+  }
+
+  postings
+}
+
+// The last start is where the last bucket ends.
+fn starts_of_buckets(postings: [Posting], shift: Int) -> List<Size> {
+  require 0 <= shift <= run_bits
+  proved require is_in_order(postings)
+  claim result.size == (1 << (run_bits - shift)) + 1
+  claim every bucket, start in result { is_bucket_start(postings, shift, bucket, start) }
+
+  prove every j in 0..postings.size {
+    every i in 0..j { postings[i].run >> shift <= postings[j].run >> shift }
+  }
+
+  var starts = List<Size>()
+  starts.reserve((1 << (run_bits - shift)) + 1)
+  for at, posting in postings {
+    invariant starts.size <= 1 << (run_bits - shift)
+    invariant every i in 0..at { postings[i].run >> shift < starts.size }
+    invariant every bucket, start in starts { is_bucket_start(postings, shift, bucket, start) }
+
+    starts.grow_to(Int(posting.run >> shift) + 1, at)
+  }
+
+  starts.grow_to((1 << (run_bits - shift)) + 1, postings.size)
+  starts
 }
 
 // For each of the signature's runs that some of these files have, returns where their postings are.
 pub fn Index.lookup(self, signature: Signature, files: Span) -> List<Span> {
+  require files.end <= 1 << 32
+  claim every span in result { has_one_run(@postings, span) }
+  claim every at, posting in @postings {
+    covers(result, at)
+      == (files.start <= posting.file < files.end and has_run(signature, posting.run))
+  }
+
   var found = List<Span>()
   if files.start >= files.end { return found }
 
@@ -49,25 +146,76 @@ pub fn Index.lookup(self, signature: Signature, files: Span) -> List<Span> {
   runs = runs_of(signature)
   buckets = runs.map(run => @bucket_of(run))
   for bucket in buckets { @postings.prefetch(bucket.start) }
-  for at, run in runs {
-    start = @seek(buckets[at], run, files.start)
-    if start == buckets[at].end or @postings[start].run != run { continue }
-    end = @seek(buckets[at], run, files.end)
-    if start < end { found.push(Span { start, end }) }
+  for done, run in runs {
+    invariant every span in found { has_one_run(@postings, span) }
+    invariant every at, posting in @postings {
+      covers(found, at)
+        == (files.start <= posting.file < files.end and any i in 0..done { runs[i] == posting.run })
+    }
+
+    if @find(buckets[done], run, files) is some(span) {
+      proof covers_either(found, [span])
+      found.push(span)
+    }
   }
 
   found
 }
 
+pub spec fn covers(spans: [Span], at: Int) -> Bool {
+  any span in spans { span.start <= at < span.end }
+}
+
+pub proof fn covers_either(a: [Span], b: [Span]) {
+  claim every at: Int { covers(a + b, at) == (covers(a, at) or covers(b, at)) }
+}
+
+pub spec fn has_one_run(postings: [Posting], span: Span) -> Bool {
+  span.start < span.end <= postings.size
+    and every at in span.start..span.end { postings[at].run == postings[span.start].run }
+}
+
 fn Index.bucket_of(self, run: Run) -> Span {
+  claim is_around(@postings, result, run)
+
   bucket = Int(run >> @bucket_shift)
   Span { start: @bucket_starts[bucket], end: @bucket_starts[bucket + 1] }
 }
 
+// All the postings for this run are in the span.
+spec fn is_around(postings: [Posting], span: Span, run: Run) -> Bool {
+  span.start <= postings.size
+    and span.end <= postings.size
+    and (every at in 0..span.start { postings[at].run < run })
+    and every at in span.end..postings.size { postings[at].run > run }
+}
+
+inline fn Index.find(self, bucket: Span, run: Run, files: Span) -> Span? {
+  proved require is_around(@postings, bucket, run) and files.start < files.end <= 1 << 32
+  claim if result is some(span) { has_one_run(@postings, span) }
+  claim every at, posting in @postings {
+    (result is some(span) and span.start <= at < span.end)
+      == (posting.run == run and files.start <= posting.file < files.end)
+  }
+
+  start = @seek(bucket, run, files.start)
+  if start == bucket.end or @postings[start].run != run { return none }
+  end = @seek(bucket, run, files.end)
+  if start < end { Span { start, end } } else { none }
+}
+
 // Returns where a posting for this run and file belongs in its bucket.
 inline fn Index.seek(self, bucket: Span, run: Run, file: Size) -> Size {
-  key = (Int(run) << 32) + file
+  proved require is_around(@postings, bucket, run) and file <= 1 << 32
+  claim bucket.start <= result <= bucket.end
+  claim every at, posting in @postings {
+    (at < result) == (posting.run < run or (posting.run == run and posting.file < file))
+  }
+
+  key = sort_key(run, file)
   bucket.start + @postings[bucket.start..bucket.end].partition_point(
-    posting => (Int(posting.run) << 32) + posting.file < key
+    posting => sort_key(posting.run, posting.file) < key
   )
 }
+
+inline fn sort_key(run: Run, file: Size) -> Int { (Int(run) << 32) + file }
