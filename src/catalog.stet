@@ -1,7 +1,9 @@
 // The files to be grouped, with those that can't be judged set apart.
+part proofs/catalog
+
 import parallel
-import ./index { Index, Span }
-import ./judge { doubt_about }
+import ./index { Index, Span, are_postings_of }
+import ./judge { can_be_judged, doubt_about }
 import ./listing { Entry }
 
 pub data PieceCounts { fewest: Int, most: Int }
@@ -13,20 +15,59 @@ pub type Catalog {
   pub readonly apart: List<Entry>,
   pub readonly index: Index,
 }
-  claim every entry in @judged { doubt_about(entry.digest) is none }
-  claim every entry in @apart { doubt_about(entry.digest) is not none }
+  claim every entry in @judged { can_be_judged(entry.digest) }
+  claim every entry in @apart { not can_be_judged(entry.digest) }
+  claim is_ranked(@judged) and is_ranked(@apart)
+  claim are_postings_of(@index.postings, @judged)
 
 // An entry that's given twice counts once, so that a file isn't its own relative.
 pub fn Catalog.new(take entries: List<Entry>) -> Catalog {
-  claim every entry in old entries { result.judged.has(entry) or result.apart.has(entry) }
+  claim is_catalog_of(result, old entries)
 
-  parallel.sort_owned(edit entries, (a, b) => outranks(a, b))
-  entries.dedup()
+  rank(edit entries)
   judged = parallel.filter(entries, entry => doubt_about(entry.digest) is none)
   apart = parallel.filter(entries, entry => doubt_about(entry.digest) is not none)
   index = Index.new(judged)
   Catalog { judged, apart, index }
 }
+
+// No entry is lost, and none is made up.
+pub spec fn is_catalog_of(catalog: Catalog, entries: [Entry]) -> Bool {
+  (every entry in entries { catalog.judged.has(entry) or catalog.apart.has(entry) })
+    and (every entry in catalog.judged { entries.has(entry) })
+    and every entry in catalog.apart { entries.has(entry) }
+}
+
+// Shuffling or repeating the entries changes nothing.
+pub proof fn order_is_ignored(entries: [Entry], a: Catalog, shuffled: [Entry], b: Catalog) {
+  require every entry in entries { shuffled.has(entry) }
+  require every entry in shuffled { entries.has(entry) }
+  require is_catalog_of(a, entries), is_catalog_of(b, shuffled)
+  claim a.judged == b.judged and a.apart == b.apart
+
+  same_members_sorted(a.judged, b.judged, (x, y) => outranks(x, y))
+  same_members_sorted(a.apart, b.apart, (x, y) => outranks(x, y))
+}
+
+fn rank(edit entries: List<Entry>) {
+  claim is_ranked(entries)
+  claim every entry in old entries { entries.has(entry) }
+  claim every entry in entries { (old entries).has(entry) }
+
+  // The parallel sort's order isn't proved, so the plain sort stands behind it.
+  parallel.sort_owned(edit entries, (a, b) => outranks(a, b))
+  if any at in 1..entries.size { outranks(entries[at], entries[at - 1]) } {
+    proof can_be_sorted(entries)
+    entries.sort_with((a, b) => outranks(a, b))
+  }
+
+  prove every at in 1..entries.size { not outranks(entries[at], entries[at - 1]) }
+  prove every entry in entries { (old entries).has(entry) }
+  proof ranked_without_repeats(entries)
+  entries.dedup()
+}
+
+spec fn is_ranked(entries: [Entry]) -> Bool { entries.strictly_sorted((a, b) => outranks(a, b)) }
 
 // Different entries never tie, so the order in which they came makes no difference to the report.
 fn outranks(a: Entry, b: Entry) -> Bool {
@@ -34,7 +75,7 @@ fn outranks(a: Entry, b: Entry) -> Bool {
   if piece_count(a) != piece_count(b) { return piece_count(a) > piece_count(b) }
   if a.digest.size != b.digest.size { return a.digest.size > b.digest.size }
   if a.name != b.name { return a.name < b.name }
-  a.digest.text() < b.digest.text()
+  a.digest.signatures < b.digest.signatures
 }
 
 fn piece_count(entry: Entry) -> Size { entry.digest.signatures[0].size }
