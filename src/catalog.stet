@@ -2,9 +2,11 @@
 part proofs/catalog
 
 import parallel
-import ./index { Index, Span, are_postings_of }
-import ./judge { can_be_judged, doubt_about }
+import ./digest { Digest }
+import ./index { Index, Span, are_postings_of, covers, has_one_run }
+import ./judge { can_be_judged, compared_with, doubt_about, have_piece_size_in_common }
 import ./listing { Entry }
+import ./runs { has_run, run_at, run_count, share_a_run }
 
 pub data PieceCounts { fewest: Int, most: Int }
 
@@ -85,10 +87,31 @@ fn piece_count(entry: Entry) -> Size { entry.digest.signatures[0].size }
 // signatures are indexed. `wanted` takes this file's number of pieces at that size, and limits the
 // other's.
 pub fn Catalog.candidates(self, file: Size, wanted: fn(Size) -> PieceCounts) -> List<Span> {
+  require file < @judged.size
+  claim every span in result { has_one_run(@index.postings, span) }
+  claim every at, posting in @index.postings {
+    if covers(result, at) { posting.file < file }
+  }
+
+  claim every other in 0..file {
+    @lists(result, other) == @is_candidate(file, other, wanted(@pieces_compared(file, other)))
+  }
+
   digest = @judged[file].digest
   higher = @judged[..file]
   var spans = List<Span>()
   for step, signature in digest.signatures {
+    invariant every span in spans { has_one_run(@index.postings, span) }
+    invariant every at, posting in @index.postings {
+      if covers(spans, at) { posting.file < file }
+    }
+
+    invariant every other in 0..file {
+      @lists(spans, other)
+        == (@judged[other].digest.level < digest.level + step
+          and @is_candidate(file, other, wanted(@pieces_compared(file, other))))
+    }
+
     level = digest.level + step
     counts = wanted(signature.size)
     files = Span {
@@ -96,13 +119,58 @@ pub fn Catalog.candidates(self, file: Size, wanted: fn(Size) -> PieceCounts) -> 
       end: count_at_least(higher, level, counts.fewest),
     }
 
-    spans.append(@index.lookup(signature, files))
+    found = @index.lookup(signature, files)
+    prove every other in 0..file {
+      @lists(found, other)
+        == (@judged[other].digest.level == level
+          and @is_candidate(file, other, wanted(@pieces_compared(file, other))))
+    } by {
+      found_at_one_level(self, file, other, step, counts, files, found)
+    }
+
+    proof index.covers_either(spans, found)
+    prove every other in 0..file {
+      @lists(spans + found, other) == (@lists(spans, other) or @lists(found, other))
+    }
+
+    spans.append(found)
   }
 
   spans
 }
 
+// One of the spans has a posting for this file.
+pub spec fn Catalog.lists(self, spans: [Span], file: Int) -> Bool {
+  any at, posting in @index.postings { covers(spans, at) and posting.file == file }
+}
+
+pub spec fn Catalog.is_candidate(self, file: Int, other: Int, counts: PieceCounts) -> Bool {
+  0 <= other < file < @judged.size
+    and have_run_in_common(@judged[file].digest, @judged[other].digest)
+    and counts.fewest <= @pieces_compared(other, file) <= counts.most
+}
+
+// How many pieces this file has, at the piece size at which it's compared with the other.
+pub spec fn Catalog.pieces_compared(self, file: Int, other: Int) -> Size {
+  require 0 <= file < @judged.size, 0 <= other < @judged.size
+  claim result <= 192
+
+  compared_with(@judged[file].digest, @judged[other].digest).size
+}
+
+pub spec fn have_run_in_common(a: Digest, b: Digest) -> Bool {
+  have_piece_size_in_common(a, b) and share_a_run(compared_with(a, b), compared_with(b, a))
+}
+
 // Counts the files that have a higher level, or this level and at least this many pieces.
 fn count_at_least(ranked: [Entry], level: Int, pieces: Int) -> Size {
-  ranked.partition_point(entry => (Int(entry.digest.level), piece_count(entry)) >= (level, pieces))
+  proved require is_ranked(ranked)
+  claim result <= ranked.size
+  claim every at, entry in ranked { (at < result) == has_at_least(entry, level, pieces) }
+
+  ranked.partition_point(entry => has_at_least(entry, level, pieces))
+}
+
+inline fn has_at_least(entry: Entry, level: Int, pieces: Int) -> Bool {
+  (Int(entry.digest.level), piece_count(entry)) >= (level, pieces)
 }

@@ -47,3 +47,35 @@ proof fn ranked_without_repeats(entries: [Entry]) {
     }
   }
 }
+
+// The lookup of one of a file's signatures finds its candidates at that level.
+proof fn found_at_one_level(
+  catalog: Catalog,
+  file: Int,
+  other: Int,
+  step: Int,
+  counts: PieceCounts,
+  files: Span,
+  found: [Span],
+) {
+  require 0 <= other < file < catalog.judged.size, 0 <= step < 4
+
+  spec ours = catalog.judged[file].digest
+  spec theirs = catalog.judged[other].digest
+
+  require (files.start <= other < files.end)
+    == (theirs.level == ours.level + step
+      and counts.fewest <= theirs.signatures[0].size <= counts.most)
+  require every at, posting in catalog.index.postings {
+    covers(found, at)
+      == (files.start <= posting.file < files.end and has_run(ours.signatures[step], posting.run))
+  }
+
+  claim catalog.lists(found, other)
+    == (theirs.level == ours.level + step and catalog.is_candidate(file, other, counts))
+
+  prove share_a_run(ours.signatures[step], theirs.signatures[0])
+    == any posting in catalog.index.postings {
+      posting.file == other and has_run(ours.signatures[step], posting.run)
+    }
+}
