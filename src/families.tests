@@ -1,5 +1,4 @@
-import ./listing { Entry }
-import ./samples { HeapKind, HeapSize, have_run_in_common, heap_of, real_heap, written_signature }
+import ./samples { HeapKind, HeapSize, heap_of, real_heap, written_signature }
 
 fn family_names(lines: [Str], min_similarity: Percent = 50) -> List<Text> {
   catalog = Catalog.new(lines.map(line => Entry.parse(line)))
@@ -43,7 +42,7 @@ fn plain_families(entries: [Entry], min_similarity: Percent) -> List<List<FileId
   var labels = List.filled_by(entries.size, file => file)
   for i, a in entries {
     for j, b in entries[..i] {
-      if not have_run_in_common(a.digest, b.digest) { continue }
+      if not samples.have_run_in_common(a.digest, b.digest) { continue }
       if judge.compare(a.digest, b.digest) is :similar(percent) and percent >= min_similarity {
         (kept, dropped) = (min(labels[i], labels[j]), max(labels[i], labels[j]))
         labels = labels.map(label => if label == dropped { kept } else { label })
