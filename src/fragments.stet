@@ -1,10 +1,13 @@
 // A file is likely a fragment of a larger one if they share a run, it has at most three quarters as
 // many pieces, and at least three quarters of it is found in one stretch there.
+part proofs/fragments
+
 import parallel
-import ./catalog { Catalog, PieceCounts }
-import ./digest { max_pieces }
-import ./index { FileId }
-import ./judge { Percent }
+import ./catalog { Catalog, PieceCounts, have_run_in_common }
+import ./digest { Digest, max_pieces }
+import ./index { FileId, Posting, Span }
+import ./judge { Percent, compared_with, share_by_edits }
+import ./listing { Entry }
 
 const min_share_found = 75
 
@@ -14,34 +17,150 @@ const max_rivals = 16
 
 pub data Fragment { part: FileId, whole: FileId, share_found: Percent }
 
+// What trying every pair gives.
+pub spec fn plain_answer(files: [Entry]) -> [Fragment] {
+  range_list(0, files.size).filter_map(part => closest(first_holders(files, part, files.size)))
+}
+
+spec fn closest(rivals: [Fragment]) -> Fragment? {
+  rivals.first_where(rival => rivals.all(other => other.share_found <= rival.share_found))
+}
+
+// The first 16 files that hold this one, of those before `end`.
+spec fn first_holders(files: [Entry], part: Int, end: Int) -> [Fragment] {
+  if end <= 0 { return [] }
+  earlier = first_holders(files, part, end - 1)
+  if earlier.size < 16 and found_in(files, part, end - 1) is some(found) {
+    earlier + [found]
+  } else {
+    earlier
+  }
+}
+
+spec fn found_in(files: [Entry], part: Int, whole: Int) -> Fragment? {
+  opaque
+
+  claim if result is some(found) { found.part == part and found.whole == whole }
+
+  (small, large) = ((try files.get(part)).digest, (try files.get(whole)).digest)
+  share_found = try Percent.of(try share_by_edits(small, large))
+  if share_found < 75 or small.size >= large.size or not could_hold(large, small) { return none }
+  Fragment { part: try u32.of(part), whole: try u32.of(whole), share_found }
+}
+
+spec fn could_hold(large: Digest, small: Digest) -> Bool {
+  have_run_in_common(small, large)
+    and 4 * compared_with(small, large).size <= 3 * compared_with(large, small).size
+}
+
 // Returns the fragments in order of rank, each with the file in which most of it is found.
 pub fn find(catalog: Catalog) -> List<Fragment> {
+  claim result == plain_answer(catalog.judged)
+
   parallel
     .filled_by(catalog.judged.size, file => as_fragment(catalog, u32(file)))
     .filter_map(found => found)
 }
 
 fn as_fragment(catalog: Catalog, part: FileId) -> Fragment? {
-  digest = catalog.judged[part].digest
+  require part < catalog.judged.size
+  spec files = catalog.judged
+  claim result == closest(first_holders(files, part, files.size))
+
+  postings = catalog.index.postings
+  spans = possible_holders(catalog, part)
   var rivals = List<Fragment>(), tried = Set<FileId>()
-  for span in catalog.candidates(part, pieces => counts_of_a_whole(pieces)) {
-    for posting in catalog.index.postings[span.start..span.end] {
-      whole = posting.file
+  for done, span in spans {
+    invariant are_holders(files, part, rivals) and fits_tried(files, part, rivals, tried)
+    invariant every i in 0..done {
+      are_settled(files, part, rivals, postings, spans[i].start, spans[i].end)
+    }
+
+    for at in span.start..span.end {
+      invariant are_holders(files, part, rivals) and fits_tried(files, part, rivals, tried)
+      invariant every i in 0..done {
+        are_settled(files, part, rivals, postings, spans[i].start, spans[i].end)
+      }
+
+      invariant are_settled(files, part, rivals, postings, span.start, at)
+
+      whole = postings[at].file
 
       // Postings and rivals are both in order of rank, so none of the rest would make the list.
-      if rivals.get(max_rivals - 1) is some(last) and whole >= last.whole { break }
-      if not tried.add(whole) or catalog.judged[whole].digest.size <= digest.size { continue }
-      share_found = judge.share_found(digest, catalog.judged[whole].digest) else continue
-      if share_found < min_share_found { continue }
-      at = rivals.partition_point(rival => rival.whole < whole)
-      rivals.insert(at, Fragment { part, whole, share_found })
-      rivals.truncate(max_rivals)
+      if rivals.get(max_rivals - 1) is some(last) and whole >= last.whole {
+        prove are_settled(files, part, rivals, postings, span.start, span.end)
+        break
+      }
+
+      if tried.add(whole) and look_in(catalog, part, whole) is some(found) {
+        admit(edit rivals, found)
+      }
     }
   }
 
+  prove every whole in 0..files.size { is_settled(files, part, rivals, whole) }
+  proof are_the_first_holders(files, part, rivals, files.size)
   rivals.min_by(rival => (-rival.share_found, rival.whole))
+}
+
+// Returns postings that could hold the part, including one for each file that does.
+fn possible_holders(catalog: Catalog, part: FileId) -> List<Span> {
+  require part < catalog.judged.size
+  spec files = catalog.judged
+  spec postings = catalog.index.postings
+  claim every span in result {
+    index.has_one_run(postings, span) and every at in span.start..span.end {
+      postings[at].file < part and could_hold(files[postings[at].file].digest, files[part].digest)
+    }
+  }
+
+  claim every whole in 0..files.size {
+    if found_in(files, part, whole) is not none { catalog.lists(result, whole) }
+  }
+
+  prove every whole in 0..files.size {
+    if found_in(files, part, whole) is not none {
+      whole < part and could_hold(files[whole].digest, files[part].digest)
+    }
+  } by {
+    holders_rank_higher(catalog, part, whole)
+  }
+
+  catalog.candidates(part, pieces => counts_of_a_whole(pieces))
 }
 
 fn counts_of_a_whole(pieces: Size) -> PieceCounts {
   PieceCounts { fewest: (4 * pieces).ceil_div(3), most: max_pieces }
+}
+
+fn look_in(catalog: Catalog, part: FileId, whole: FileId) -> Fragment? {
+  spec files = catalog.judged
+  proved require whole < part < files.size and could_hold(files[whole].digest, files[part].digest)
+  claim result == found_in(files, part, whole)
+
+  (small, large) = (catalog.judged[part].digest, catalog.judged[whole].digest)
+  if small.size >= large.size { return none }
+  share_found = try judge.share_found(small, large)
+  if share_found < min_share_found { none } else { Fragment { part, whole, share_found } }
+}
+
+// Keeps the rivals of highest rank.
+fn admit(edit rivals: List<Fragment>, found: Fragment) {
+  proved require is_shortlist(rivals) and every rival in rivals { rival.whole != found.whole }
+  claim is_shortlist(rivals)
+  claim every rival in rivals { rival == found or (old rivals).has(rival) }
+  claim is_decided(rivals, found.whole)
+  claim every whole: Int {
+    if is_decided(old rivals, whole) { is_decided(rivals, whole) }
+  }
+
+  at = rivals.partition_point(rival => rival.whole < found.whole)
+  spec before = rivals
+  rivals.insert(at, found)
+  prove rivals[at] == found
+  prove every i in 0..before.size {
+    rivals[if i < at { i } else { i + 1 }] == before[i]
+  }
+
+  rivals.truncate(max_rivals)
 }

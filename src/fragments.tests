@@ -1,5 +1,4 @@
-import ./listing { Entry }
-import ./samples { HeapKind, HeapSize, digest_of, edited, have_run_in_common, heap_of, prose }
+import ./samples { HeapKind, HeapSize, digest_of, edited, heap_of, prose }
 
 fn described(take entries: List<Entry>) -> List<Text> {
   catalog = Catalog.new(entries)
@@ -78,7 +77,7 @@ fn plain_fragments(entries: [Entry]) -> List<Fragment> {
       pieces = part.digest.signatures.get(whole.digest.level - part.digest.level) else continue
       if 4 * pieces.size > 3 * whole.digest.signatures[0].size { continue }
       if part.digest.size >= whole.digest.size { continue }
-      if not have_run_in_common(part.digest, whole.digest) { continue }
+      if not samples.have_run_in_common(part.digest, whole.digest) { continue }
       if judge.share_found(part.digest, whole.digest) is some(share) and share >= 75 {
         holders.push(Fragment { part: u32(i), whole: u32(j), share_found: share })
       }
