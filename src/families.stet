@@ -57,6 +57,24 @@ pub proof fn there_is_one_answer(
   claim a == b
 }
 
+pub proof fn depend_on_the_files_alone(a: Catalog, b: Catalog, min_similarity: Percent) {
+  require a.judged == b.judged
+  claim if find(a, min_similarity) returns ours and find(b, min_similarity) returns theirs {
+    ours == theirs
+  }
+
+  prove every ours: List<Size> {
+    every theirs: List<Size> {
+      if are_family_labels(ours, a.judged, min_similarity)
+          and are_family_labels(theirs, b.judged, min_similarity) {
+        ours == theirs
+      }
+    }
+  } by {
+    there_is_one_answer(ours, theirs, a.judged, min_similarity)
+  }
+}
+
 // Whichever of two files comes first, they're relatives or they aren't.
 pub proof fn relatives_are_mutual(a: Entry, b: Entry, min_similarity: Percent) {
   claim are_relatives(a, b, min_similarity) == are_relatives(b, a, min_similarity)

@@ -24,23 +24,78 @@ pub fn each_comparison<E>(entries: [Entry], print: fn([u8]) fails E) {
 // Each file has exactly one row: in a family, in no family, or set apart. The fragments are
 // listed besides, and have no effect on the families.
 pub fn groups(take entries: List<Entry>, min_similarity: Percent) -> Text {
+  claim every entry in old entries { names(result, entry) }
+  spec all = Catalog.new(old entries)
+  claim result
+    == describe(all.judged, all.apart, families.find(all, min_similarity), fragments.find(all))
+
   catalog = Catalog.new(entries)
-  var report = "", has_family = List.filled(catalog.judged.size, false)
-  for at, family in families.find(catalog, min_similarity) {
-    add_section(edit report, "Family {at + 1}", family_rows(catalog, family))
+  describe(
+    catalog.judged,
+    catalog.apart,
+    families.find(catalog, min_similarity),
+    fragments.find(catalog),
+  )
+}
+
+// Shuffling or repeating the digests changes nothing in the report.
+pub proof fn order_is_ignored(
+  entries: List<Entry>,
+  shuffled: List<Entry>,
+  min_similarity: Percent,
+) {
+  require every entry in entries { shuffled.has(entry) }
+  require every entry in shuffled { entries.has(entry) }
+  claim if groups(entries, min_similarity) returns ours
+      and groups(shuffled, min_similarity) returns theirs {
+    ours == theirs
+  }
+
+  if groups(entries, min_similarity) returns ours
+      and groups(shuffled, min_similarity) returns theirs {
+    prove Catalog.new(entries) returns _ and Catalog.new(shuffled) returns _
+    (a, b) = (Catalog.new(entries), Catalog.new(shuffled))
+    catalog.order_is_ignored(entries, a, shuffled, b)
+    families.depend_on_the_files_alone(a, b, min_similarity)
+    prove families.find(a, min_similarity) == families.find(b, min_similarity)
+    prove fragments.find(a) == fragments.find(b)
+    prove ours == theirs
+  }
+}
+
+// Some line of the text ends with the file's name.
+spec fn names(text: [u8], entry: Entry) -> Bool {
+  any at in 0..text.size { appears_at(text, "  {entry.name}\n".bytes, at) }
+}
+
+fn describe(judged: [Entry], apart: [Entry], related: [List<FileId>], parts: [Fragment]) -> Text {
+  proved require every entry in apart { not judge.can_be_judged(entry.digest) }
+  claim every entry in judged { names(result, entry) }
+  claim every entry in apart { names(result, entry) }
+
+  var report = "", has_family = List.filled(judged.size, false)
+  for at, family in related {
+    invariant every file, entry in judged {
+      if has_family[file] { names(report, entry) }
+    }
+
+    add_section(edit report, "Family {at + 1}", family_rows(judged, family))
     for file in family { has_family[file] = true }
   }
 
   var loners = List<Text>()
-  for file, entry in catalog.judged {
+  for file, entry in judged {
+    invariant every each in 0..file {
+      has_family[each] or any text in loners { names(text, judged[each]) }
+    }
+
     if not has_family[file] { loners.push(row(entry)) }
   }
 
   add_section(edit report, "In no family", loners)
-  parts = fragments.find(catalog).map(found => fragment_rows(catalog, found))
-  add_section(edit report, "Likely fragments", parts)
+  add_section(edit report, "Likely fragments", parts.map(found => fragment_rows(judged, found)))
   for doubt in Doubt.all {
-    doubted = catalog.apart.filter(entry => judge.doubt_about(entry.digest) == doubt)
+    doubted = apart.filter(entry => judge.doubt_about(entry.digest) == doubt)
     add_section(edit report, doubt.heading, doubted.map(entry => row(entry)))
   }
 
@@ -48,12 +103,22 @@ pub fn groups(take entries: List<Entry>, min_similarity: Percent) -> Text {
 }
 
 // The largest file comes first, and each of the others is shown with its similarity to that one.
-fn family_rows(catalog: Catalog, family: [FileId]) -> List<Text> {
-  by_size = family.sorted_by(file => -catalog.judged[file].digest.size)
-  largest = catalog.judged[by_size[0]]
+fn family_rows(judged: [Entry], family: [FileId]) -> List<Text> {
+  claim result.size == family.size
+  claim every file in family {
+    file < judged.size and any text in result { names(text, judged[file]) }
+  }
+
+  by_size = family.sorted_by(file => -judged[file].digest.size)
+  largest = judged[by_size[0]]
   var rows: List<Text> = [row(largest, "largest")]
-  for file in by_size[1..] {
-    entry = catalog.judged[file]
+  for at, file in by_size[1..] {
+    invariant rows.size == at + 1
+    invariant every i in 0..=at {
+      by_size[i] < judged.size and names(rows[i], judged[by_size[i]])
+    }
+
+    entry = judged[file]
     similarity = judge.similarity(largest.digest, entry.digest)
     rows.push(row(entry, if similarity is some(percent) { "{percent}%" } else { "incomparable" }))
   }
@@ -61,19 +126,61 @@ fn family_rows(catalog: Catalog, family: [FileId]) -> List<Text> {
   rows
 }
 
-fn fragment_rows(catalog: Catalog, fragment: Fragment) -> Text {
-  row(catalog.judged[fragment.part], "{fragment.share_found}% of")
-    + row(catalog.judged[fragment.whole], "is in")
+fn fragment_rows(judged: [Entry], fragment: Fragment) -> Text {
+  row(judged[fragment.part], "{fragment.share_found}% of") + row(judged[fragment.whole], "is in")
 }
 
 fn row(entry: Entry, label: Str = "") -> Text {
-  "{label.pad_start(12)} {"{entry.digest.size}".pad_start(10)}  {entry.name}\n"
+  claim names(result, entry)
+
+  text = "{label.pad_start(12)} {"{entry.digest.size}".pad_start(10)}  {entry.name}\n"
+  prove appears_at(text.bytes, "  {entry.name}\n".bytes, text.size - entry.name.size - 3)
+  text
 }
 
 // A section with no rows is left out.
 fn add_section(edit report: Text, heading: Str, rows: [Text]) {
+  claim every entry: Entry {
+    if names(old report, entry) or any text in rows { names(text, entry) } { names(report, entry) }
+  }
+
   if rows.is_empty() { return }
-  if not report.is_empty() { report.add("\n") }
-  report.add("{heading}\n")
-  for text in rows { report.add(text) }
+  if not report.is_empty() { append(edit report, "\n") }
+  append(edit report, "{heading}\n")
+  for at, text in rows {
+    invariant every entry: Entry {
+      if names(old report, entry) or any i in 0..at { names(rows[i], entry) } {
+        names(report, entry)
+      }
+    }
+
+    append(edit report, text)
+  }
+}
+
+fn append(edit report: Text, text: Str) {
+  claim every entry: Entry {
+    if names(old report, entry) or names(text, entry) { names(report, entry) }
+  }
+
+  prove every entry: Entry {
+    if names(report, entry) or names(text, entry) { names(report.bytes + text.bytes, entry) }
+  } by {
+    joining_keeps_names(report, text, entry)
+  }
+
+  report.add(text)
+}
+
+proof fn joining_keeps_names(a: [u8], b: [u8], entry: Entry) {
+  claim if names(a, entry) or names(b, entry) { names(a + b, entry) }
+
+  ending = "  {entry.name}\n".bytes
+  prove every at in 0..a.size {
+    if appears_at(a, ending, at) { appears_at(a + b, ending, at) }
+  }
+
+  prove every at in 0..b.size {
+    if appears_at(b, ending, at) { appears_at(a + b, ending, a.size + at) }
+  }
 }
