@@ -31,6 +31,15 @@ test "a folder stands for all the files below it" with scenarios {
   })
 }
 
+test "no file is passed over for being hidden, empty, deep or oddly named" with scenarios {
+  names: [Str] = ["heap/ a ", "heap/-", "heap/..b", "heap/.git/c", "heap/{"d/".repeat(40)}e"]
+  contents = each("", "one")
+  with_files(names.map(name => (name, contents.bytes)), () => {
+    expected = names.map(name => line_for(name, contents)).join("")
+    expect run_command("digest heap") == CommandResult { stdout: expected }
+  })
+}
+
 test "what can't be read is reported, and the rest is still digested" with scenarios {
   with_files([("heap/a", "one"), ("heap/locked/b", "two")], () => {
     main_host().edit_disk(disk => { disk.denied = ["heap/locked"] })
@@ -109,6 +118,27 @@ test "a listing that's damaged or missing stops the command" with scenarios {
 
     expect run_command("{command} missing")
       == CommandResult { exit_code: 2, stderr: "akin: \"missing\": no such file or folder\n" }
+  })
+}
+
+// The listing takes several reads, and what comes before the failure is valid.
+test "a listing that can't be read to its end gives no results" with scenarios {
+  command = each("compare", "group")
+  listing = "9:16:A:A:A:A  a\n9:16:A:A:A:A  b\n" + "\n".repeat(20_000) + "9:16:A:A:A:A  c\n"
+  with_files([("list", listing)], () => {
+    whole = run_command("{command} list")
+    expect whole.exit_code == 0 and whole.stdout.ends_with("c\n")
+    var failures = 0
+    while failures < 100 {
+      main_host().edit_disk(disk => { disk.failing_calls = [failures] })
+      result = run_command("{command} list")
+      if result == whole { break }
+      expect result
+        == CommandResult { exit_code: 2, stderr: "akin: \"list\": the system reported an error\n" }
+      failures += 1
+    }
+
+    expect 4 <= failures < 100
   })
 }
 

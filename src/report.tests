@@ -28,6 +28,52 @@ test "shuffling or repeating the digests changes nothing" (
   expect groups(shuffled, 50) == groups(entries, 50)
 }
 
+test "each pair has one line, with its own verdict" (kind: HeapKind, seed: Int, size: HeapSize) {
+  entries = heap_of(kind, seed, size)
+  var printed = List<Text>(), expected = List<Text>()
+  each_comparison(entries, line => printed.push(line.utf8_lossy()))
+  for i, a in entries {
+    for j, b in entries {
+      if i >= j { continue }
+      verdict = match judge.compare(b.digest, a.digest) {
+        :similar(percent) => "{percent}%"
+        :incomparable => "incomparable"
+        :unjudged => "too short or repetitive"
+      }
+
+      expected.push("{verdict}\tfile{i}\tfile{j}\n")
+    }
+  }
+
+  expect printed == expected
+}
+
+fn names_under(report: Str, heading: Str) -> Set<Text> {
+  section = report.split_text("\n\n").first_where(text => text.starts_with("{heading}\n")) else ""
+  Set.of(
+    section.lines().filter_map(line => line.cut_text("  file").1.map(number => "file{number}"))
+  )
+}
+
+test "each file is under the heading that it belongs to" (
+  kind: HeapKind,
+  seed: Int,
+  size: HeapSize,
+) {
+  entries = heap_of(kind, seed, size)
+  report = groups(entries, 50)
+  for doubt in Doubt.all {
+    doubted = entries.filter(entry => judge.doubt_about(entry.digest) == doubt)
+    expect names_under(report, doubt.heading) == Set.of(doubted.map(entry => entry.name))
+  }
+
+  all = Catalog.new(entries)
+  for at, family in families.find(all, 50) {
+    members = family.map(file => all.judged[file].name)
+    expect names_under(report, "Family {at + 1}") == Set.of(members)
+  }
+}
+
 test "a distant member of a family may be incomparable with its largest" {
   lines: [Str] = [
     "9000:256:abcdefghijkl:::  a",

@@ -66,3 +66,9 @@ expect_sections(
     ),
     [("Family 1", COUNT // 2), ("Family 2", COUNT // 2), ("Likely fragments", COUNT)],
 )
+
+expect_sections(
+    "files that can't be judged",
+    (line(n, "AB" * 75) if n % 2 else line(n, symbols(5), 100) for n in range(COUNT)),
+    [("Too short to judge", COUNT // 2), ("Too repetitive to judge", COUNT // 2)],
+)
