@@ -4,6 +4,8 @@
 // PIECE_SIZE bytes, and each of the others is for pieces twice as large as the one before.
 must not panic
 
+part proofs/digest
+
 pub const signature_count = 4
 pub const max_pieces = 192
 pub const symbol_bits = 6
@@ -37,16 +39,50 @@ fn find_symbol(byte: Int) -> Symbol? {
 }
 
 pub fn Digest.text(self) -> Text {
+  claim result == written(self)
+
   var text = "{@size}:{1 << @level}"
-  for signature in @signatures {
+  for step, signature in @signatures {
+    invariant text == written_up_to(self, step)
+
     text.push(':')
-    for symbol in signature { text.push_char(Char(alphabet[Int(symbol)])) }
+    for at, symbol in signature {
+      invariant text == written_up_to(self, step) + [':'] + letters(signature[..at])
+
+      proof letters_are_symbols(symbol)
+      text.push_char(Char(alphabet[Int(symbol)]))
+    }
   }
 
   text
 }
 
+pub spec fn written(digest: Digest) -> [u8] { written_up_to(digest, signature_count) }
+
+spec fn written_up_to(digest: Digest, count: Int) -> [u8] {
+  require 0 <= count <= signature_count
+
+  if count == 0 {
+    return signed_decimal(digest.size) + [':'] + signed_decimal(1 << digest.level)
+  }
+
+  written_up_to(digest, count - 1) + [':'] + letters(digest.signatures[count - 1])
+}
+
+spec fn letters(signature: [Symbol]) -> [u8] { signature.map(symbol => alphabet[Int(symbol)]) }
+
 pub fn Digest.parse(text: Str) -> Digest {
+  // Every digest reads back as it was written.
+  claim every digest: Digest {
+    if text == written(digest) { succeeds and result == digest }
+  }
+
+  prove every digest: Digest {
+    if text == written(digest) { text.parts(':') == fields_of(digest) }
+  } by {
+    has_six_fields(digest)
+  }
+
   [size, piece_size, first, second, third, fourth] =
     text.split(':').list() else fail Problem.bad_fields
   Digest {
@@ -61,14 +97,32 @@ pub fn Digest.parse(text: Str) -> Digest {
   }
 }
 
-fn parse_size(digits: Str) -> Size? { Size.of(try digits.parse_digits(10)) }
+fn parse_size(digits: Str) -> Size? {
+  claim every size: Size {
+    if digits == signed_decimal(size) { result == size }
+  }
+
+  Size.of(try digits.parse_digits(10))
+}
 
 fn parse_level(digits: Str) -> Level? {
+  claim every level: Level {
+    if digits == signed_decimal(1 << level) { result == level }
+  }
+
   piece_size = u64(try parse_size(digits))
   if piece_size.is_power_of_two() { Level.of(piece_size.trailing_zeros()) } else { none }
 }
 
 pub fn parse_signature(text: Str) -> Signature {
+  claim every signature: Signature {
+    if text == letters(signature) { succeeds and result == signature }
+  }
+
+  prove every symbol: Symbol { symbols_by_byte[Int(alphabet[Int(symbol)])] == symbol } by {
+    letters_are_symbols(symbol)
+  }
+
   symbols = text.bytes.map(byte => symbols_by_byte[Int(byte)] else fail Problem.bad_symbol)
   Signature.of(symbols) else fail Problem.too_many_pieces
 }

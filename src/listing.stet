@@ -1,7 +1,7 @@
 // A listing has one line for each file: its digest, two spaces and its name.
 must not panic
 
-import ./digest { Digest }
+import ./digest { Digest, written }
 
 // The name is as it's written in a listing, so it's one line and is safe to print.
 pub data Entry { name: Text, digest: Digest }
@@ -29,15 +29,35 @@ pub fn escape_name(name: [u8]) -> Text {
   escaped
 }
 
-pub fn Entry.line(self) -> Text { "{@digest.text()}  {@name}\n" }
+pub fn Entry.line(self) -> Text {
+  claim result == written(@digest) + "  " + @name + "\n"
+
+  "{@digest.text()}  {@name}\n"
+}
 
 pub fn Entry.parse(line: [u8]) -> Entry {
+  // A line is never read as anything but what was written.
+  claim every entry: Entry {
+    if succeeds and line == written(entry.digest) + "  " + entry.name { result == entry }
+  }
+
   text = line.utf8() else fail Problem.unprintable
-  (written, some(name)) = text.cut_text("  ") else fail Problem.no_name
+  (fields, some(name)) = text.cut_text("  ") else fail Problem.no_name
+  prove every entry: Entry {
+    if line == written(entry.digest) + "  " + entry.name {
+      fields == written(entry.digest) and name == entry.name
+    }
+  } by {
+    digest.has_no_space(entry.digest)
+    prove appears_at(line, "  ", written(entry.digest).size)
+    prove line[fields.size] == ' '
+    prove fields.size == written(entry.digest).size
+  }
+
   if name.is_empty() { fail Problem.no_name }
   for char in name.chars {
     if char.is_unsafe_to_print() { fail Problem.unprintable }
   }
 
-  Entry { name, digest: Digest.parse(written) }
+  Entry { name, digest: Digest.parse(fields) }
 }
