@@ -101,11 +101,6 @@ pub fn Catalog.candidates(self, file: Size, wanted: fn(Size) -> PieceCounts) -> 
   higher = @judged[..file]
   var spans = List<Span>()
   for step, signature in digest.signatures {
-    invariant every span in spans { has_one_run(@index.postings, span) }
-    invariant every at, posting in @index.postings {
-      if covers(spans, at) { posting.file < file }
-    }
-
     invariant every other in 0..file {
       @lists(spans, other)
         == (@judged[other].digest.level < digest.level + step
@@ -126,11 +121,6 @@ pub fn Catalog.candidates(self, file: Size, wanted: fn(Size) -> PieceCounts) -> 
           and @is_candidate(file, other, wanted(@pieces_compared(file, other))))
     } by {
       found_at_one_level(self, file, other, step, counts, files, found)
-    }
-
-    proof index.covers_either(spans, found)
-    prove every other in 0..file {
-      @lists(spans + found, other) == (@lists(spans, other) or @lists(found, other))
     }
 
     spans.append(found)

@@ -49,7 +49,6 @@ pub fn Digest.text(self) -> Text {
     for at, symbol in signature {
       invariant text == written_up_to(self, step) + [':'] + letters(signature[..at])
 
-      proof letters_are_symbols(symbol)
       text.push_char(Char(alphabet[Int(symbol)]))
     }
   }
@@ -117,10 +116,6 @@ fn parse_level(digits: Str) -> Level? {
 pub fn parse_signature(text: Str) -> Signature {
   claim every signature: Signature {
     if text == letters(signature) { succeeds and result == signature }
-  }
-
-  prove every symbol: Symbol { symbols_by_byte[Int(alphabet[Int(symbol)])] == symbol } by {
-    letters_are_symbols(symbol)
   }
 
   symbols = text.bytes.map(byte => symbols_by_byte[Int(byte)] else fail Problem.bad_symbol)

@@ -104,11 +104,6 @@ simd fn align_in_words<words>(pattern: [Symbol], text: [Symbol], span: Span) -> 
   last_row = (pattern.size - 1) & 63
   var from_above = [Changes { more: ~u64(0), less: 0 }; words]
   var bottom: Int = pattern.size, best: Int = pattern.size
-  prove every word in 0..words {
-    is_column(from_above[word], pattern, text, span, 64 * word, 0)
-  } by {
-    first_column(pattern, text, span, 64 * word)
-  }
 
   for column, symbol in text {
     invariant every word in 0..words {
@@ -125,10 +120,7 @@ simd fn align_in_words<words>(pattern: [Symbol], text: [Symbol], span: Span) -> 
         is_column(from_above[each], pattern, text, span, 64 * each, column + 1)
       }
 
-      invariant every each in word..words {
-        is_column(from_above[each], pattern, text, span, 64 * each, column)
-      }
-
+      // The carry is the change along the row above this word.
       invariant is_carry(carry, across(pattern, text, span, 64 * word, column))
       invariant bottom
         == cell(pattern, text, span, pattern.size, if word == words { column + 1 } else { column })

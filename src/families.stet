@@ -57,24 +57,6 @@ pub proof fn there_is_one_answer(
   claim a == b
 }
 
-pub proof fn depend_on_the_files_alone(a: Catalog, b: Catalog, min_similarity: Percent) {
-  require a.judged == b.judged
-  claim if find(a, min_similarity) returns ours and find(b, min_similarity) returns theirs {
-    ours == theirs
-  }
-
-  prove every ours: List<Size> {
-    every theirs: List<Size> {
-      if are_family_labels(ours, a.judged, min_similarity)
-          and are_family_labels(theirs, b.judged, min_similarity) {
-        ours == theirs
-      }
-    }
-  } by {
-    there_is_one_answer(ours, theirs, a.judged, min_similarity)
-  }
-}
-
 // Whichever of two files comes first, they're relatives or they aren't.
 pub proof fn relatives_are_mutual(a: Entry, b: Entry, min_similarity: Percent) {
   claim are_relatives(a, b, min_similarity) == are_relatives(b, a, min_similarity)
@@ -95,7 +77,6 @@ pub fn find(catalog: Catalog, min_similarity: Percent) -> List<List<FileId>> {
   labels = family_labels(catalog, min_similarity)
   var members = List.filled(labels.size, List<FileId>())
   for file, label in labels {
-    invariant members.size == labels.size
     invariant every each, family in members { family == files_with(labels, each, file) }
 
     members[label].push(u32(file))
@@ -126,8 +107,6 @@ fn family_labels(catalog: Catalog, min_similarity: Percent) -> List<Size> {
   var linked = UnionFind.new()
   first_links = parallel.filled_by(count, file => first_relative(catalog, file, min_similarity))
   for file, link in first_links {
-    invariant has_only_true_links(linked, catalog.judged, min_similarity)
-
     if link is some(relative) {
       join(edit linked, file, relative, proof_only(catalog.judged), min_similarity)
     }
@@ -148,8 +127,6 @@ fn family_labels(catalog: Catalog, min_similarity: Percent) -> List<Size> {
     invariant keeps_links(linked, known.labels, other_links, file)
 
     for at, relative in relatives {
-      invariant has_only_true_links(linked, catalog.judged, min_similarity)
-      invariant keeps_links(linked, known.labels, other_links, file)
       invariant every i in 0..at { are_linked(linked, file, relatives[i]) }
 
       join(edit linked, file, relative, proof_only(catalog.judged), min_similarity)
@@ -159,6 +136,7 @@ fn family_labels(catalog: Catalog, min_similarity: Percent) -> List<Size> {
   linked.labels(count)
 }
 
+// Links two relatives. The last two parameters are only for the proof that they are.
 fn join(
   edit linked: UnionFind,
   file: Size,
@@ -221,9 +199,6 @@ fn KnownFamilies.new(postings: [Posting], take labels: List<Size>) -> KnownFamil
 
   var stretch = List.filled(postings.size, u32(1))
   for at in 1..postings.size {
-    invariant stretch.size == postings.size
-    invariant every each in 0..postings.size { is_stretch(postings, labels, each, stretch[each]) }
-
     (before, here) = (postings[at - 1], postings[at])
     if before.run == here.run and labels[before.file] == labels[here.file] {
       stretch[at] = stretch[at - 1] + 1

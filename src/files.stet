@@ -49,14 +49,8 @@ pub fn digest_each<E>(sources: [Source], handle: fn(Outcome) fails E) {
   claim if succeeds { pass_on.calls.size == sources.size }
 
   for start in 0..sources.size by batch_size {
-    invariant pass_on.calls.size == start
-
     batch = sources[start..].first_items(batch_size)
-    for at, outcome in cores.map(batch, source => digest_source(source)) {
-      invariant pass_on.calls.size == start + at
-
-      pass_on(outcome, handle)
-    }
+    for outcome in cores.map(batch, source => digest_source(source)) { pass_on(outcome, handle) }
   }
 }
 

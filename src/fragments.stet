@@ -17,8 +17,8 @@ const max_rivals = 16
 
 pub data Fragment { part: FileId, whole: FileId, share_found: Percent }
 
-// What trying every pair gives.
-pub spec fn plain_answer(files: [Entry]) -> [Fragment] {
+// Each file that some other holds, with the closest of the first 16 that do.
+pub spec fn fragments_by_every_pair(files: [Entry]) -> [Fragment] {
   range_list(0, files.size).filter_map(part => closest(first_holders(files, part, files.size)))
 }
 
@@ -55,7 +55,7 @@ spec fn could_hold(large: Digest, small: Digest) -> Bool {
 
 // Returns the fragments in order of rank, each with the file in which most of it is found.
 pub fn find(catalog: Catalog) -> List<Fragment> {
-  claim result == plain_answer(catalog.judged)
+  claim result == fragments_by_every_pair(catalog.judged)
 
   parallel
     .filled_by(catalog.judged.size, file => as_fragment(catalog, u32(file)))
@@ -118,14 +118,6 @@ fn possible_holders(catalog: Catalog, part: FileId) -> List<Span> {
     if found_in(files, part, whole) is not none { catalog.lists(result, whole) }
   }
 
-  prove every whole in 0..files.size {
-    if found_in(files, part, whole) is not none {
-      whole < part and could_hold(files[whole].digest, files[part].digest)
-    }
-  } by {
-    holders_rank_higher(catalog, part, whole)
-  }
-
   catalog.candidates(part, pieces => counts_of_a_whole(pieces))
 }
 
@@ -155,12 +147,7 @@ fn admit(edit rivals: List<Fragment>, found: Fragment) {
   }
 
   at = rivals.partition_point(rival => rival.whole < found.whole)
-  spec before = rivals
   rivals.insert(at, found)
-  prove rivals[at] == found
-  prove every i in 0..before.size {
-    rivals[if i < at { i } else { i + 1 }] == before[i]
-  }
 
   rivals.truncate(max_rivals)
 }

@@ -54,14 +54,9 @@ pub fn Hasher.add(edit self, bytes: [u8]) {
   var rest = bytes
   while not rest.is_empty() {
     invariant @contents + rest == old @contents + bytes
-    invariant @position.offset == @contents.size
-    invariant @rolling == hash_of(@contents) and @position.total == total_of(@contents)
-    invariant @cuts == cuts_in(@contents, @level)
-    invariant is_level_of(@level, @contents)
 
     (count, rolling, total) =
       roll_to_cut(rest, @rolling, @position.total, cut_mask(@level), @contents)
-    spec before = @contents
     proof cuts_after_a_roll(@contents, rest, count, @level)
     @contents = proof_only(@contents + rest[..count])
     rest = rest[count..]
@@ -69,7 +64,6 @@ pub fn Hasher.add(edit self, bytes: [u8]) {
     @position = Position { offset: @position.offset + count, total }
     level = cut_level(rolling)
     if level >= @level { @cuts.push(Cut { position: @position, level }) }
-    prove @cuts == cuts_in(@contents, @level)
 
     // This leaves room for the piece after the last cut.
     while @cuts.size >= max_pieces {
@@ -101,7 +95,6 @@ simd fn roll_to_cut(
   var rolling = hash, total = sum, at: Size = 0
   while at + 2 <= bytes.size {
     invariant rolling == hash_of(before + bytes[..at]) and total == total_of(before + bytes[..at])
-    invariant every n in 1..=at { hash_of(before + bytes[..n]) & mask != 0 }
 
     proof one_more_byte(before, bytes, at)
     proof one_more_byte(before, bytes, at + 1)
@@ -110,7 +103,6 @@ simd fn roll_to_cut(
     first = byte_numbers[Int(bytes[at])]
     halfway = roll(rolling, first)
     rolling = (rolling <<% 4) +% roll(first, byte_numbers[Int(bytes[at + 1])])
-    prove rolling == roll(halfway, byte_numbers[Int(bytes[at + 1])]) by bits
     prove halfway == hash_of(before + bytes[..at + 1])
     prove rolling == hash_of(before + bytes[..at + 2])
     total = total +% window_hash(halfway)

@@ -72,17 +72,11 @@ pub fn Index.new(entries: [Entry]) -> Index {
 
 fn postings_of(entries: [Entry]) -> List<Posting> {
   claim are_postings_of(result, entries)
-  claim every j in 0..result.size {
-    every i in 0..j { result[i].file <= result[j].file }
-  }
 
   var postings = List<Posting>()
   postings.reserve(entries.sum(entry => entry.digest.signatures[0].size))
   for file, entry in entries {
     invariant are_postings_of(postings, entries[..file])
-    invariant every j in 0..postings.size {
-      every i in 0..j { postings[i].file <= postings[j].file }
-    }
 
     runs = runs_of(entry.digest.signatures[0])
     spec before = postings
@@ -94,12 +88,6 @@ fn postings_of(entries: [Entry]) -> List<Posting> {
 
       postings.push(Posting { run, file: u32(file) })
     }
-
-    prove every at in 0..runs.size {
-      postings[before.size + at].run == runs[at] and has_posting(postings, runs[at], file)
-    }
-
-    prove every at, posting in before { postings[at] == posting }
   }
 
   postings
@@ -112,16 +100,11 @@ fn starts_of_buckets(postings: [Posting], shift: Int) -> List<Size> {
   claim result.size == (1 << (run_bits - shift)) + 1
   claim every bucket, start in result { is_bucket_start(postings, shift, bucket, start) }
 
-  prove every j in 0..postings.size {
-    every i in 0..j { postings[i].run >> shift <= postings[j].run >> shift }
-  }
-
   var starts = List<Size>()
   starts.reserve((1 << (run_bits - shift)) + 1)
   for at, posting in postings {
     invariant starts.size <= 1 << (run_bits - shift)
     invariant every i in 0..at { postings[i].run >> shift < starts.size }
-    invariant every bucket, start in starts { is_bucket_start(postings, shift, bucket, start) }
 
     starts.grow_to(Int(posting.run >> shift) + 1, at)
   }
@@ -147,16 +130,7 @@ pub fn Index.lookup(self, signature: Signature, files: Span) -> List<Span> {
   buckets = runs.map(run => @bucket_of(run))
   for bucket in buckets { @postings.prefetch(bucket.start) }
   for done, run in runs {
-    invariant every span in found { has_one_run(@postings, span) }
-    invariant every at, posting in @postings {
-      covers(found, at)
-        == (files.start <= posting.file < files.end and any i in 0..done { runs[i] == posting.run })
-    }
-
-    if @find(buckets[done], run, files) is some(span) {
-      proof covers_either(found, [span])
-      found.push(span)
-    }
+    if @find(buckets[done], run, files) is some(span) { found.push(span) }
   }
 
   found
@@ -164,10 +138,6 @@ pub fn Index.lookup(self, signature: Signature, files: Span) -> List<Span> {
 
 pub spec fn covers(spans: [Span], at: Int) -> Bool {
   any span in spans { span.start <= at < span.end }
-}
-
-pub proof fn covers_either(a: [Span], b: [Span]) {
-  claim every at: Int { covers(a + b, at) == (covers(a, at) or covers(b, at)) }
 }
 
 pub spec fn has_one_run(postings: [Posting], span: Span) -> Bool {

@@ -50,8 +50,6 @@ pub fn Entry.parse(line: [u8]) -> Entry {
   } by {
     digest.has_no_space(entry.digest)
     prove appears_at(line, "  ", written(entry.digest).size)
-    prove line[fields.size] == ' '
-    prove fields.size == written(entry.digest).size
   }
 
   if name.is_empty() { fail Problem.no_name }

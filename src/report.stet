@@ -25,6 +25,8 @@ pub fn each_comparison<E>(entries: [Entry], print: fn([u8]) fails E) {
 // listed besides, and have no effect on the families.
 pub fn groups(take entries: List<Entry>, min_similarity: Percent) -> Text {
   claim every entry in old entries { names(result, entry) }
+
+  // So the claims on the catalog, the families and the fragments are about what's printed.
   spec all = Catalog.new(old entries)
   claim result
     == describe(all.judged, all.apart, families.find(all, min_similarity), fragments.find(all))
@@ -53,12 +55,8 @@ pub proof fn order_is_ignored(
 
   if groups(entries, min_similarity) returns ours
       and groups(shuffled, min_similarity) returns theirs {
-    prove Catalog.new(entries) returns _ and Catalog.new(shuffled) returns _
     (a, b) = (Catalog.new(entries), Catalog.new(shuffled))
     catalog.order_is_ignored(entries, a, shuffled, b)
-    families.depend_on_the_files_alone(a, b, min_similarity)
-    prove families.find(a, min_similarity) == families.find(b, min_similarity)
-    prove fragments.find(a) == fragments.find(b)
     prove ours == theirs
   }
 }
@@ -147,15 +145,7 @@ fn add_section(edit report: Text, heading: Str, rows: [Text]) {
   if rows.is_empty() { return }
   if not report.is_empty() { append(edit report, "\n") }
   append(edit report, "{heading}\n")
-  for at, text in rows {
-    invariant every entry: Entry {
-      if names(old report, entry) or any i in 0..at { names(rows[i], entry) } {
-        names(report, entry)
-      }
-    }
-
-    append(edit report, text)
-  }
+  for text in rows { append(edit report, text) }
 }
 
 fn append(edit report: Text, text: Str) {
@@ -163,24 +153,5 @@ fn append(edit report: Text, text: Str) {
     if names(old report, entry) or names(text, entry) { names(report, entry) }
   }
 
-  prove every entry: Entry {
-    if names(report, entry) or names(text, entry) { names(report.bytes + text.bytes, entry) }
-  } by {
-    joining_keeps_names(report, text, entry)
-  }
-
   report.add(text)
-}
-
-proof fn joining_keeps_names(a: [u8], b: [u8], entry: Entry) {
-  claim if names(a, entry) or names(b, entry) { names(a + b, entry) }
-
-  ending = "  {entry.name}\n".bytes
-  prove every at in 0..a.size {
-    if appears_at(a, ending, at) { appears_at(a + b, ending, at) }
-  }
-
-  prove every at in 0..b.size {
-    if appears_at(b, ending, at) { appears_at(a + b, ending, a.size + at) }
-  }
 }

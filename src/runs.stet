@@ -16,7 +16,6 @@ pub fn runs_of(signature: Signature) -> List<Run> {
   for at, symbol in signature {
     invariant run == run_at(signature, at - run_length)
     invariant runs.size == max(at - run_length + 1, 0)
-    invariant every start in 0..runs.size { runs[start] == run_at(signature, start) }
 
     spec earlier = run
     run = ((run <<% symbol_bits) | symbol) & ((1 << run_bits) - 1)

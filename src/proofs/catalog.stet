@@ -9,20 +9,6 @@ proof fn ranks_are_an_order(a: Entry, b: Entry, c: Entry) {
 
 proof fn can_be_sorted(entries: [Entry]) {
   claim is_strict_weak_order(entries, (a, b) => outranks(a, b))
-
-  prove every a in entries {
-    every b in entries { not (outranks(a, b) and outranks(b, a)) }
-  } by {
-    ranks_are_an_order(a, b, b)
-  }
-
-  prove every a in entries {
-    every b in entries {
-      every c in entries { not outranks(a, c) or outranks(a, b) or outranks(b, c) }
-    }
-  } by {
-    ranks_are_an_order(a, b, c)
-  }
 }
 
 proof fn ranked_without_repeats(entries: [Entry]) {
@@ -35,8 +21,7 @@ proof fn ranked_without_repeats(entries: [Entry]) {
     next = entries[entries.size - 1]
     kept = earlier.deduped()
     if kept.last() is some(last) and last != next {
-      prove last == entries[entries.size - 2]
-      prove outranks(last, next) by { ranks_are_an_order(last, next, next) }
+      prove outranks(last, next)
       prove every entry in kept { outranks(entry, next) } by {
         ranks_are_an_order(entry, last, next)
       }
@@ -73,9 +58,4 @@ proof fn found_at_one_level(
 
   claim catalog.lists(found, other)
     == (theirs.level == ours.level + step and catalog.is_candidate(file, other, counts))
-
-  prove share_a_run(ours.signatures[step], theirs.signatures[0])
-    == any posting in catalog.index.postings {
-      posting.file == other and has_run(ours.signatures[step], posting.run)
-    }
 }

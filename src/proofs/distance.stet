@@ -70,11 +70,6 @@ spec fn is_column(
   }
 }
 
-proof fn first_column(pattern: [Symbol], text: [Symbol], span: Span, top: Int) {
-  require top >= 0
-  claim is_column(Changes { more: ~u64(0), less: 0 }, pattern, text, span, top, 0)
-}
-
 // The change along a row, from this column to the next.
 spec fn across(pattern: [Symbol], text: [Symbol], span: Span, row: Int, column: Int) -> Int {
   require row >= 0, column >= 0
@@ -135,6 +130,4 @@ proof fn follows_the_table(
   prove every bit in 0..64 {
     change(from_left, bit) == across(pattern, text, span, top + bit + 1, column)
   }
-
-  prove change(from_left, 63) == across(pattern, text, span, top + 64, column)
 }

@@ -38,12 +38,6 @@ spec fn fits_tried(files: [Entry], part: Int, rivals: [Fragment], tried: Set<Fil
     and every whole in tried { is_settled(files, part, rivals, whole) }
 }
 
-proof fn holders_rank_higher(catalog: Catalog, part: Int, whole: Int) {
-  require found_in(catalog.judged, part, whole) is not none
-  claim 0 <= whole < part < catalog.judged.size
-  claim could_hold(catalog.judged[whole].digest, catalog.judged[part].digest)
-}
-
 proof fn are_the_first_holders(files: [Entry], part: Int, rivals: [Fragment], end: Int) {
   require end >= 0, are_holders(files, part, rivals), every rival in rivals { rival.whole < end }
   require every whole in 0..end { is_settled(files, part, rivals, whole) }

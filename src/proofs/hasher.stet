@@ -6,8 +6,6 @@ proof fn one_more_byte(before: [u8], bytes: [u8], at: Int) {
   spec (shorter, longer) = (before + bytes[..at], before + bytes[..at + 1])
   claim hash_of(longer) == roll(hash_of(shorter), byte_numbers[Int(bytes[at])])
   claim total_of(longer) == total_of(shorter) +% window_hash(hash_of(longer))
-
-  prove longer[..longer.size - 1] == shorter
 }
 
 // A cut at one level is also a cut at every level below it.
@@ -31,7 +29,6 @@ proof fn cuts_after_a_roll(before: [u8], bytes: [u8], count: Int, level: Level) 
     == cuts_in(before, level) + if cut.level >= level { [cut] } else { [] }
   claim cuts_in(after, level - 1).size >= cuts_in(before, level - 1).size
 
-  prove after[..after.size - 1] == before + bytes[..count - 1]
   if count > 1 {
     cuts_after_a_roll(before, bytes, count - 1, level)
     mask_finds_every_cut(hash_of(before + bytes[..count - 1]), level)
