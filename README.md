@@ -75,23 +75,47 @@ pair has to be compared: 5,000 of those take 5 s.
 
 ## What's proved
 
+These hold for every input, whenever the program doesn't panic or run out of memory. They take the
+claims of Stet's own libraries as given.
+
+**Digests**
+- A digest depends on a file's bytes alone, however the reads divide them, so identical files get
+  identical digests. That supposes that the file doesn't change while it's read.
+- A file gets a digest only if it was read to its end and no read failed.
+- `digest` passes on as many outcomes, each a digest or an error, as it found files, unless its
+  output is lost. It exits with 0 exactly when it has reported no error.
+- A digest that's written reads back the same, and a line that's written is either refused or read
+  as the same digest and name. Parsing a line never panics.
+- Files are only read, and never changed.
+
+**Comparing**
+- Similarity is the share of the longer signature that needs no edit, by the textbook edit distance.
+  It's 100% exactly when the two signatures are equal.
 - Two digests get the same verdict and the same similarity in either order.
-- They're incomparable exactly when they have no piece size in common.
-- Otherwise `compare` gives a percentage exactly when neither is found too short or repetitive, and
-  for equal digests that's 100.
+- They're incomparable exactly when they have no piece size in common. Otherwise they get a
+  percentage exactly when neither is too short or repetitive, by the rule in NOTES.md.
+
+**Grouping**
 - Every entry that `group` has read is either kept for grouping or set apart, and it's set apart
-  exactly when it's found too short or repetitive. Families and fragments are positions in the list
-  that's kept. Deciding what's too short or repetitive, and printing the report, are only tested.
-- Parsing a line of a listing never panics.
+  exactly when it's too short or repetitive. Families and fragments come only from those kept.
+- The families are those that trying every pair gives. Relatives are always together, and other files
+  are only together if a chain of relatives connects them.
+- The fragments are those that trying every pair gives, each with the closest of the 16
+  highest-ranking files that hold it. The share that's found comes from the textbook table too.
+- The report names every file, and is the same however the digests are ordered or repeated.
 
 ## What's only tested
 
-- Identical files get identical digests, however the reads are divided. The hasher is compared with a
-  plain version, and a digest that's written reads back the same.
-- The edit distance is the textbook one.
-- The families and fragments are those that trying every pair gives, in any order of the digests, and
-  each file has its row in the report.
-- The built program finds 500 planted families and their fragments, and links no strangers.
+- That the hash is any good: edits leave a file similar, and strangers aren't. The built program finds
+  500 planted families and their fragments, and links no strangers. The proofs share the hash's
+  arithmetic with the code, so that's compared with a plain version, and one digest is pinned.
+- Finding the files in a folder, giving each outcome its own file's name and place, and printing it.
+  The tests use up to 8,193 files, and fail each call to the disk in turn.
+- Splitting a listing into lines, accepting every name that `digest` writes, and giving no results
+  for a listing that's damaged or can't be read to its end.
+- The layout of what's printed: `compare` has a line for each pair, and in the report each file has
+  just one row, under the right heading and with the right numbers.
+- That files rank in the order that NOTES.md gives, and that the program finishes, and is fast.
 
 Indexes and arithmetic that aren't proved safe are checked as the program runs, and so is the limit
-in package.stet, which lets it read just the files that you name and write none.
+in package.stet, which lets it read just the files that you name.
