@@ -82,8 +82,8 @@ claims of Stet's own libraries as given.
 - A digest depends on a file's bytes alone, however the reads divide them, so identical files get
   identical digests. That supposes that the file doesn't change while it's read.
 - A file gets a digest only if it was read to its end and no read failed.
-- `digest` passes on as many outcomes, each a digest or an error, as it found files, unless its
-  output is lost. It exits with 0 exactly when it has reported no error.
+- Unless its output is lost, `digest` has as many outcomes as the files that it set out to read. It
+  exits with 0 only if each of those is a digest, and exactly when it has reported no error.
 - A digest that's written reads back the same, and a line that's written is either refused or read
   as the same digest and name. Parsing a line never panics.
 - Files are only read, and never changed.

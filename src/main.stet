@@ -36,6 +36,12 @@ const output_lost: u8 = 3
 fn print_digests(paths: Paths) -> u8 {
   claim (result == 0) == (io.report never called)
 
+  // Success means that every outcome was passed on, and that each one was a digest.
+  claim if result == 0 { files.digest_each returned _ }
+  claim if result == 0 {
+    every files.pass_on(outcome, _) returned _ { outcome is :digested(_) }
+  }
+
   var exit_code: u8 = 0, sources = List<Source>()
   for path in paths {
     found = files.expand(source_of(path), error => {
