@@ -1,4 +1,4 @@
-import ./samples { digest_of, edited, prose, repeated }
+import ./samples { cells, digest_of, edited, prose, repeated }
 
 fn percent_of(a: [u8], b: [u8]) -> Int {
   :similar(percent) = compare(digest_of(a), digest_of(b)) else panic("they can be compared")
@@ -53,6 +53,14 @@ test "the same filler doesn't make unrelated files similar" {
   filler = repeated(prose(each(0..4), 60), each(500, 1000, 1500, 2000, 4000))
   verdict = compare(digest_of(prose(10, 1200) + filler), digest_of(prose(11, 1200) + filler))
   expect not (verdict is :similar(percent) and percent >= 50)
+}
+
+test "long tables of true and false aren't judged by their heading alone" {
+  heading = prose(1, 3000)
+  ours = digest_of(heading + cells(2, ["true", "false"], 100_000))
+  theirs = digest_of(heading + cells(3, ["true", "false"], 100_000))
+  expect compare(ours, theirs) == :unjudged
+  expect doubt_about(ours) == :too_repetitive
 }
 
 test "padding doesn't hide a file" {

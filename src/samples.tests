@@ -26,6 +26,13 @@ pub fn repeated(pattern: [u8], size: Size) -> List<u8> {
   List.filled_by(size, at => pattern[at % pattern.size])
 }
 
+// Returns this many bytes of a table whose cells are drawn from just these values.
+pub fn cells(seed: Int, values: [Text], size: Size) -> List<u8> {
+  var rng = random.new(seed), text = ""
+  while text.size < size { text.add("{values[rng.below(values.size)]},") }
+  copy text.bytes[..size]
+}
+
 pub fn digest_of(contents: [u8]) -> Digest {
   var hasher = Hasher.new()
   hasher.add(contents)
