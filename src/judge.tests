@@ -63,6 +63,24 @@ test "long tables of true and false aren't judged by their heading alone" {
   expect doubt_about(ours) == :too_repetitive
 }
 
+// The fewer values a table has, the likelier it is that none of its cells ends a piece.
+test "a shared heading doesn't make tables alike, however little their cells vary" {
+  (seed, value_count, value_size) = (each(0..3), each(1, 2, 3), each(4, 9))
+  heading = prose(seed, 1500)
+  [ours, theirs] = [100, 200].map(table_seed => {
+    values = List.filled_by(value_count, at => {
+      prose(table_seed + 10 * seed + at, value_size).utf8_lossy()
+    })
+
+    digest_of(heading + cells(table_seed, values, 20 * heading.size))
+  }) else panic("there are two tables")
+
+  for other in [theirs, digest_of(heading + prose(50, 1000))] {
+    expect not (compare(ours, other) is :similar(percent) and percent >= 50)
+    expect not (share_found(ours, other) is some(share) and share >= 75)
+  }
+}
+
 test "padding doesn't hide a file" {
   draft = prose(1, 3000)
   expect percent_of(draft, draft + List.filled(50_000, u8(0))) >= 98
