@@ -22,7 +22,10 @@
   it's too repetitive if it has under 12 pieces, or over a third of its runs are repeats. So a text
   that's written out twice is too repetitive, and so is a file of over 6 TiB or so, where pieces stop
   growing.
-- A run of one byte, such as padding, stays in one piece however long it is.
+- A file whose pieces average over four times the piece size gets empty signatures, and so counts as
+  having no pieces. That happens to a long table of just a few values.
+- A run of one byte, such as padding, stays in one piece however long it is, and counts as one byte
+  in that average.
 - `compare` says "incomparable" in preference to "too short or repetitive". It doesn't ask for a
   shared run, so it can give 50% or more to a pair that `group` doesn't link.
 - Percentages are rounded down.

@@ -22,6 +22,11 @@ const byte_numbers: List<u64> = List.filled_by(256, byte => {
   0 -% (settled *% 3)
 })
 
+// A table of a few values may have no cuts at all, and then a signature describes little but its
+// heading. That shows in pieces that average over this many times their size, as they do in about
+// one ordinary file in 8,000.
+const max_oversize = 4
+
 // `total` adds up a hash of the 16 bytes that end at each position before this one. Subtracting two
 // totals gives a hash of the piece between them, so no level needs a hash of its own.
 data Position { offset: Size = 0, total: u32 = 0 }
@@ -34,6 +39,8 @@ pub type Hasher {
   position: Position = Position {},
   level: Level = min_level,
   cuts: List<Cut> = [],
+  last_byte: u8? = none,
+  unpadded_size: Size = 0,
   pub readonly contents: ProofOnly<List<u8>> = proof_only([]),
 }
   // The state depends on the bytes that have been added, and not on how they were divided.
@@ -41,6 +48,7 @@ pub type Hasher {
   claim @rolling == hash_of(@contents) and @position.total == total_of(@contents)
   claim @cuts == cuts_in(@contents, @level)
   claim is_level_of(@level, @contents)
+  claim @last_byte == @contents.last() and @unpadded_size == unpadded_size_of(@contents)
 
 pub fn Hasher.new() -> Hasher {
   claim result.contents.is_empty()
@@ -58,6 +66,8 @@ pub fn Hasher.add(edit self, bytes: [u8]) {
     (count, rolling, total) =
       roll_to_cut(rest, @rolling, @position.total, cut_mask(@level), @contents)
     proof cuts_after_a_roll(@contents, rest, count, @level)
+    @unpadded_size += count_changes(@last_byte, rest[..count], @contents)
+    @last_byte = rest[count - 1]
     @contents = proof_only(@contents + rest[..count])
     rest = rest[count..]
     @rolling = rolling
@@ -130,20 +140,36 @@ inline fn window_hash(rolling: u64) -> u32 {
   window *% window.rotate_left(16)
 }
 
-// Returns the digest of the bytes that have been added so far.
+// Counts the bytes that differ from the one before them.
+simd fn count_changes(last_byte: u8?, bytes: [u8], before: ProofOnly<List<u8>>) -> Size {
+  proved require last_byte == before.last() and not bytes.is_empty()
+  claim unpadded_size_of(before) + result == unpadded_size_of(before + bytes)
+
+  var changes = if last_byte == bytes[0] { 0 } else { 1 }
+  for at in 1..bytes.size {
+    invariant 0 <= changes <= at
+    invariant unpadded_size_of(before) + changes == unpadded_size_of(before + bytes[..at])
+
+    changes += if bytes[at - 1] == bytes[at] { 0 } else { 1 }
+  }
+
+  changes
+}
+
+// Returns the digest of the bytes that have been added so far. Its signatures are empty if they'd
+// stand for too little of the file, so that it's never judged by them.
 pub fn Hasher.digest(self) -> Digest {
   claim is_digest_of(result, @contents)
 
-  Digest {
-    size: @position.offset,
-    level: @level,
-    signatures: [
-      @signature(@level),
-      @signature(@level + 1),
-      @signature(@level + 2),
-      @signature(@level + 3),
-    ],
+  finest = @signature(@level)
+  expected_size = finest.size * (1 << @level)
+  signatures: [Signature; signature_count] = if @unpadded_size > max_oversize * expected_size {
+    [[], [], [], []]
+  } else {
+    [finest, @signature(@level + 1), @signature(@level + 2), @signature(@level + 3)]
   }
+
+  Digest { size: @position.offset, level: @level, signatures }
 }
 
 fn cut_mask(level: Level) -> u64 { ((u64(1) << level) - 1) << first_cut_bit }
@@ -181,7 +207,12 @@ pub spec fn is_digest_of(digest: Digest, contents: [u8]) -> Bool {
   digest.size == contents.size
     and is_level_of(digest.level, contents)
     and every step in 0..signature_count {
-      digest.signatures[step] == signature_of(contents, digest.level + step)
+      digest.signatures[step]
+        == if has_too_few_pieces(contents, digest.level) {
+          []
+        } else {
+          signature_of(contents, digest.level + step)
+        }
     }
 }
 
@@ -197,6 +228,17 @@ pub proof fn a_file_has_one_digest(contents: [u8], a: Digest, b: Digest) {
 spec fn is_level_of(level: Level, contents: [u8]) -> Bool {
   cuts_in(contents, level).size < max_pieces
     and (level == min_level or cuts_in(contents, level - 1).size >= max_pieces)
+}
+
+spec fn has_too_few_pieces(contents: [u8], level: Level) -> Bool {
+  unpadded_size_of(contents) > 4 * signature_of(contents, level).size * (1 << level)
+}
+
+// A run of one byte counts once, however long it is.
+spec fn unpadded_size_of(contents: [u8]) -> Int {
+  last = contents.last() else return 0
+  earlier = contents[..contents.size - 1]
+  unpadded_size_of(earlier) + if earlier.last() == last { 0 } else { 1 }
 }
 
 spec fn signature_of(contents: [u8], level: Int) -> [Symbol] {

@@ -1,4 +1,4 @@
-import ./samples { digest_of, prose }
+import ./samples { digest_of, prose, repeated }
 
 // The plain version has no running state. It works out the hash at each byte from the bytes before
 // it, and reads the whole file again for each piece size.
@@ -33,6 +33,9 @@ fn plain_digest(contents: [u8]) -> Digest {
   var level = 4
   while hashes.count(hash => plain_is_cut(hash, level)) > 191 { level += 1 }
   var digest = Digest { size: contents.size, level, signatures: [[], [], [], []] }
+  var unpadded = copy contents
+  unpadded.dedup()
+  if unpadded.size > plain_signature(hashes, level).size << (level + 2) { return digest }
   for step in 0..4 {
     digest.signatures[step] = plain_signature(hashes, level + step)
   }
@@ -72,6 +75,20 @@ test "the piece size doubles just when the signature would get too long" {
   expect before.level == 4 and before.signatures[0].size == 192
   expect before == plain_digest(contents[..at - 1])
   expect hasher.digest() == plain_digest(contents[..at])
+}
+
+test "a file loses its signatures just when its pieces average over four times their size" {
+  var heading = prose(1, 300)
+  heading.dedup()
+
+  // The padding counts as one byte, and the dashes have no cuts.
+  padding = each(1, 5000)
+  contents = heading + List.filled(padding, u8(0)) + repeated("- ", 2000)
+  pieces = digest_of(contents[..400 + padding]).signatures[0].size
+  limit = 4 * 16 * pieces + padding - 1
+  size = each(limit, limit + 1)
+  expect digest_of(contents[..size]).text().ends_with(":16::::") == (size > limit)
+  expect digest_of(contents[..size]) == plain_digest(contents[..size])
 }
 
 // People keep listings, so a change that alters this digest would spoil theirs.
