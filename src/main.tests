@@ -121,6 +121,16 @@ test "a listing that's damaged or missing stops the command" with scenarios {
   })
 }
 
+test "a listing that stops in the middle of a name is refused" with scenarios {
+  with_files([], () => {
+    input = "400:16:ABCDEFGHIJKL:::  draft\n400:16:ABCDEFGHIJKM:::  letter2\n".trim_suffix("2\n")
+    expect run_command(each("compare", "group"), input: input) == CommandResult {
+      exit_code: 2,
+      stderr: "akin: -: line 2: the line has no ending, so the listing may have been cut short\n",
+    }
+  })
+}
+
 // The listing takes several reads, and what comes before the failure is valid.
 test "a listing that can't be read to its end gives no results" with scenarios {
   command = each("compare", "group")
