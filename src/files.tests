@@ -20,3 +20,20 @@ test "each source has its own outcome, in order, however many batches they make"
     contents.get(at % 5).map(text => Entry { name: "source {at}", digest: digest_of(text) })
   })
 }
+
+test "a listing that's cut anywhere gives just whole entries, or is refused" {
+  (mark, ending) = (each("", "\u{feff}"), each("\n", "\r\n"))
+  entries = ["draft2", "café  1 ", "x"].map(name => Entry { name, digest: digest_of(name) })
+  whole = mark + entries.map(entry => entry.line().replace("\n", ending)).join("")
+  kept = whole.bytes[..each(0..=whole.size)]
+  Fs.files["listing"] = copy kept
+
+  source = Source { name: "listing", path: "listing" }
+  var found = List<Entry>()
+  if kept.is_empty() or kept.ends_with("\n") {
+    read_listing(source, edit found)
+    expect found == entries[..kept.count(byte => byte == '\n')]
+  } else {
+    expect read_listing(source, edit found) fails BadLine { .. }
+  }
+}
