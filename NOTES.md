@@ -39,5 +39,6 @@
   over in silence, but are read if the command line names them.
 - In a name, a backslash and any byte that isn't printable UTF-8 are written as `\xNN`.
 - `digest` goes on after a file that it can't read. `group` and `compare` stop at the first bad line,
-  and print no results. They pass over empty lines.
+  and print no results. They pass over empty lines. A last line with no line ending is bad, since
+  it may have been cut short.
 - `group` counts a repeated line once. One name with two different digests counts as two files.

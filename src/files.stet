@@ -10,6 +10,8 @@ import ./listing { Entry }
 // A batch is printed before the next is begun, so that a long run shows its results as it goes.
 const batch_size = 4096
 
+const byte_order_mark = "\u{feff}"
+
 pub type Outcome = digested(Entry) | failed(io.Error)
 
 pub data BadLine { listing: Text, line_number: Int, message: LogLine }
@@ -103,21 +105,33 @@ fn read_digest(take reader: io.Reader) -> Digest {
   hasher.digest()
 }
 
-// Blank lines are passed over. Any other line has to be an entry.
+// Blank lines are passed over. Any other line has to be an entry. Every line needs its ending, as a
+// name that's cut short may be another file's.
 pub fn read_listing(source: Source, edit entries: List<Entry>) {
-  var line_number = 0
-  io.reader_or_stdin(source.path).each_line(line => {
+  var reader = io.reader_or_stdin(source.path), line_number = 0
+  loop {
+    start = reader.position()
+    bytes = reader.read_until('\n') else return
     line_number += 1
-    if line.is_empty() { return }
-    entry = Entry.parse(line) catch error {
-      message = match error {
-        listing.Problem(problem) => problem.message
-        digest.Problem(problem) => problem.message
-      }
 
+    var line = bytes.strip_suffix("\r") else bytes[..]
+    if start == 0 { line = line.strip_prefix(byte_order_mark) else line }
+    if not line.is_empty() { entries.push(parse_line(line, source, line_number)) }
+
+    if reader.position() == start + bytes.size {
+      message: LogLine = "the line has no ending, so the listing may have been cut short"
       fail BadLine { listing: source.name, line_number, message }
     }
+  }
+}
 
-    entries.push(entry)
-  })
+fn parse_line(line: [u8], source: Source, line_number: Int) -> Entry {
+  Entry.parse(line) catch error {
+    message = match error {
+      listing.Problem(problem) => problem.message
+      digest.Problem(problem) => problem.message
+    }
+
+    fail BadLine { listing: source.name, line_number, message }
+  }
 }

@@ -88,7 +88,7 @@ test "a reader that goes away ends the tool with 141" with scenarios {
 
 test "compare gives a verdict on each pair, from all of its listings" with scenarios {
   first = "900:16:ABCDEFGHIJKLMNOPQRST:::  whole draft\r\n\n700:16:ABCDEFGHIJKLMNO:::  cut\n"
-  second = "9:16:A:A:A:A  tiny\n9000:256:abcdefghijkl:::  large"
+  second = "9:16:A:A:A:A  tiny\n9000:256:abcdefghijkl:::  large\n"
   with_files([("first", first)], () => {
     result = run_command("compare first -", input: second)
     expect result.exit_code == 0 and result.stderr == ""
