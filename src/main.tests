@@ -31,6 +31,17 @@ test "a folder stands for all the files below it" with scenarios {
   })
 }
 
+test "a file that's reached by two paths isn't its own relative" with scenarios {
+  with_files([("heap/only", prose(1, 2000))], () => {
+    digests = run_command("digest heap ./heap")
+    expect run_command("group", input: digests.stdout).stdout.lines()
+      == ["In no family", "                   2000  heap/only"]
+    expect digests.exit_code == 0
+    expect digests.stderr
+      == `akin: "./heap/only": passed over, as it's the same file as "heap/only"` + "\n"
+  })
+}
+
 test "no file is passed over for being hidden, empty, deep or oddly named" with scenarios {
   names: [Str] = ["heap/ a ", "heap/-", "heap/..b", "heap/.git/c", "heap/{"d/".repeat(40)}e"]
   contents = each("", "one")

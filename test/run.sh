@@ -30,6 +30,10 @@ expect_exit 0 "$PROGRAM" digest heap/pipe
 wait
 diff expected out
 
+# A pipe that has two names is read once, and whole.
+cat heap/numbers | "$PROGRAM" digest - /dev/stdin > out 2> err
+"$PROGRAM" digest - < heap/numbers | diff - out
+
 # A link that's named is followed.
 ln -s heap shortcut
 expect_exit 0 "$PROGRAM" digest shortcut
