@@ -39,6 +39,23 @@ ln -s heap shortcut
 expect_exit 0 "$PROGRAM" digest shortcut
 expect_text out '  shortcut/numbers'
 
+# However a file is reached twice, it has one line, under its first name. A copy has its own.
+mkdir -p tree/sub
+seq 1 100 > tree/sub/file
+cp -p tree/sub/file copy
+ln -s tree/sub folder_link
+ln -s tree/sub/file file_link
+ln tree/sub/file hard_link
+ways='tree ./tree tree/ tree//sub tree/sub/.. tree/sub/file folder_link file_link hard_link'
+for first in $ways; do
+  "$PROGRAM" digest "$first" > expected
+  "$PROGRAM" digest copy >> expected
+  for second in $ways "$PWD/tree"; do
+    expect_exit 0 "$PROGRAM" digest "$first" copy "$second"
+    diff expected out
+  done
+done
+
 # A name needn't be UTF-8.
 mkdir odd
 printf 'one' > "odd/$(printf 'a\377b')"
