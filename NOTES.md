@@ -16,6 +16,7 @@
    order the digests come.
 6. No file goes missing: each one is in the report, or else an error says why not.
 7. My files are only read, and never changed.
+8. One run of `digest` never makes a file look like a copy of itself, by listing it under two paths.
 
 ## Other rules
 - A file is too short if it has under 192 bytes, or under 768 bytes and under 12 pieces. Otherwise
@@ -37,6 +38,8 @@
   except that a family's rows go by bytes.
 - In a folder, only regular files are digested, in order of name. Links, pipes and devices are passed
   over in silence, but are read if the command line names them.
+- A file or pipe that one run reaches twice, by overlapping folders or by any kind of link, is listed
+  under its first name. Each other name gets a note on standard error, which isn't an error.
 - In a name, a backslash and any byte that isn't printable UTF-8 are written as `\xNN`.
 - `digest` goes on after a file that it can't read. `group` and `compare` stop at the first bad line,
   and print no results. They pass over empty lines. A last line with no line ending is bad, since

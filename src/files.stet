@@ -19,31 +19,82 @@ pub data BadLine { listing: Text, line_number: Int, message: LogLine }
 // A file, or standard input if there's no path.
 pub data Source { name: Text, path: Path? }
 
+// Which file a source is, whatever it's called.
+data Identity { device: Int, inode: Int }
+
+// It has no identity if it's missing, which reading it will report.
+pub type Found { source: Source, identity: Identity? }
+
 // Returns the source itself, or if it's a folder, all the regular files below it. Links, pipes and
 // devices in a folder are passed over, since reading one could repeat a file or never end.
-pub fn expand(take source: Source, on_failure: fn(io.Error)) -> List<Source> {
-  path = source.path else return [source]
-  if io.stat(path)?.kind != :folder { return [source] }
+pub fn expand(take source: Source, on_failure: fn(io.Error)) -> List<Found> {
+  path = source.path else return [Found { source, identity: identity_of_stdin() }]
+  stat = io.stat(path)
+  if stat?.kind != :folder { return [Found { source, identity: stat.map(identity_of) }] }
   prefix = if source.name.ends_with("/") { source.name } else { source.name + "/" }
-  names_below(path, on_failure).map(name => Source {
-    name: prefix + name,
-    path: path.inside(name) else panic("a walk gives names that are inside its folder"),
-  })
+  files_below(path, prefix, on_failure)
 }
+
+// A stream has to be recognized under a name such as /dev/stdin, or two readers would split it. A
+// file needn't be, and standard input may be just the end of one.
+fn identity_of_stdin() -> Identity? {
+  stat = try io.stat("/dev/stdin")
+  if stat.kind is :file { none } else { identity_of(stat) }
+}
+
+fn identity_of(stat: io.Stat) -> Identity { Identity { device: stat.device, inode: stat.inode } }
 
 // This walk goes on past an entry that can't be examined, where io.walk would drop its whole
 // folder.
-fn names_below(folder: Path, on_failure: fn(io.Error)) -> List<Text> {
-  var names = List<Text>()
+fn files_below(folder: Path, prefix: Str, on_failure: fn(io.Error)) -> List<Found> {
+  var files = List<Found>()
 
   // The period lets the folder be named by a link.
   file_trees.walk("{folder}/.", entry => {
     if entry.event is :failed(reason) { on_failure(file_trees.error_at(entry, reason)) }
-    if entry.event is :found(:file) { names.push(system.decode_file_name(entry.relative_path)) }
+    if entry.event is not :found(:file) { return :enter }
+
+    metadata = file_trees.metadata_of(entry) catch error {
+      on_failure(error)
+      return :enter
+    }
+
+    name = system.decode_file_name(entry.relative_path)
+    path = folder.inside(name) else panic("a walk gives names that are inside its folder")
+    files.push(Found {
+      source: Source { name: prefix + name, path },
+      identity: metadata.map(file => Identity { device: file.device, inode: file.inode }),
+    })
+
     :enter
   })
 
-  names.sorted()
+  files.sort_by(file => file.source.name[..])
+  files
+}
+
+// Keeps the first source for each file. With two lines in a listing, a file would look like a copy
+// of itself, and so like one that's safe to delete. `on_alias` gets a name that's dropped, and the
+// one that's kept.
+pub fn without_repeats(take files: List<Found>, on_alias: fn(Str, Str)) -> List<Source> {
+  var sources = List<Source>(), positions = Map<Identity, Size>()
+  for file in take files {
+    if file.identity is some(identity) {
+      if positions.get(identity) is some(first) {
+        if file.source.name != sources[first].name {
+          on_alias(file.source.name, sources[first].name)
+        }
+
+        continue
+      }
+
+      positions[identity] = sources.size
+    }
+
+    sources.push(file.source)
+  }
+
+  sources
 }
 
 // Passes on one outcome for each source, in order.

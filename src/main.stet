@@ -1,6 +1,6 @@
 import cli
 import io
-import ./files { BadLine, Source }
+import ./files { BadLine, Found, Source }
 import ./judge { Percent }
 import ./listing { Entry }
 import ./report
@@ -42,17 +42,23 @@ fn print_digests(paths: Paths) -> u8 {
     every files.pass_on(outcome, _) returned _ { outcome is :digested(_) }
   }
 
-  var exit_code: u8 = 0, sources = List<Source>()
+  var exit_code: u8 = 0, found = List<Found>()
   for path in paths {
-    found = files.expand(source_of(path), error => {
+    expanded = files.expand(source_of(path), error => {
       exit_code = report_unread(error)
     }) catch error {
       exit_code = report_unread(error)
       continue
     }
 
-    sources.append(found)
+    found.append(expanded)
   }
+
+  sources = files.without_repeats(found, (alias, first) => {
+    Log.line(
+      "akin: {quoted_line(alias)}: passed over, as it's the same file as {quoted_line(first)}"
+    )
+  })
 
   io.with_stdout(print => files.digest_each(sources, outcome => match outcome {
     :digested(entry) => print(entry.line())
