@@ -61,6 +61,20 @@ test "what can't be read is reported, and the rest is still digested" with scena
   })
 }
 
+test "a message has the whole of a long path" with scenarios {
+  folder = "{"d".repeat(200)}/".repeat(6)
+  with_files([("{folder}notes", "one\n")], () => {
+    (command, name) = each(
+      ("digest", "missing"),
+      ("digest ./{folder}notes", "notes"),
+      ("group", "missing"),
+      ("group", "notes"),
+    )
+
+    expect run_command("{command} {folder}{name}").stderr.contains(folder + name)
+  })
+}
+
 // The large file takes several reads, so some of these calls fail when part of it has been hashed.
 test "whichever call to the disk fails, a file has its whole digest or an error" with scenarios {
   (large, small) = (prose(1, 30_000), prose(2, 300))
