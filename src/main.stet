@@ -1,5 +1,6 @@
 import cli
 import io
+import system
 import ./files { BadLine, Found, Source }
 import ./judge { Percent }
 import ./listing { Entry }
@@ -55,9 +56,7 @@ fn print_digests(paths: Paths) -> u8 {
   }
 
   sources = files.without_repeats(found, (alias, first) => {
-    Log.line(
-      "akin: {quoted_line(alias)}: passed over, as it's the same file as {quoted_line(first)}"
-    )
+    Log.line("akin: {quoted(alias)}: passed over, as it's the same file as {quoted(first)}")
   })
 
   io.with_stdout(print => files.digest_each(sources, outcome => match outcome {
@@ -94,8 +93,10 @@ fn read_listings(listings: Listings) -> List<Entry>? {
   for source in sources {
     files.read_listing(source, edit entries) catch error {
       match error {
-        BadLine(bad) => Log.line("akin: {bad.listing}: line {bad.line_number}: {bad.message}")
-        io.Error(reason) => Log.line("akin: {reason}")
+        BadLine(bad) => Log.line(
+          "akin: {system.unquoted_line(bad.listing)}: line {bad.line_number}: {bad.message}"
+        )
+        io.Error(reason) => Log.line(message_for(reason))
       }
 
       return none
@@ -107,7 +108,14 @@ fn read_listings(listings: Listings) -> List<Entry>? {
 
 fn source_of(path: cli.FileOrDash) -> Source { Source { name: path.text(), path: path.path() } }
 
-fn report_unread(error: io.Error) -> u8 { io.report(some_files_unread, "akin: {error}") }
+fn report_unread(error: io.Error) -> u8 { io.report(some_files_unread, message_for(error)) }
+
+fn message_for(error: io.Error) -> LogLine { "akin: {quoted(error.path)}: {error.reason}" }
+
+// The name as a listing has it. Left to itself, a LogLine would cut it off after 1,000 bytes.
+fn quoted(name: Str) -> LogLine {
+  system.unquoted_line("\"{listing.escape_name(system.raw_name_bytes(name))}\"")
+}
 
 fn report_lost_output(error: io.Error) -> u8 {
   io.report(output_lost, "akin: the output is incomplete: {error}")

@@ -75,6 +75,14 @@ test "a message has the whole of a long path" with scenarios {
   })
 }
 
+test "a message escapes a name just once" with scenarios {
+  with_files([("heap/new\nline", "one")], () => {
+    main_host().edit_disk(disk => { disk.denied = ["heap/new\nline"] })
+    expect run_command("digest heap").stderr.lines()
+      == [`akin: "heap/new\x0aline": access is denied`]
+  })
+}
+
 // The large file takes several reads, so some of these calls fail when part of it has been hashed.
 test "whichever call to the disk fails, a file has its whole digest or an error" with scenarios {
   (large, small) = (prose(1, 30_000), prose(2, 300))
