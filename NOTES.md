@@ -6,6 +6,19 @@
   be similar as a whole.
 - **Do identical files that are too short or repetitive form a family?** Here they don't. They're
   listed apart like any other such file.
+- **May `group` ignore a run that thousands of files share?** Here it may not, by rule 5, so 20,000
+  letters with one letterhead take two minutes, and twice as many take four times as long. Ignoring
+  such runs would skip those pairs, but miss relatives that share nothing else.
+- **Should a common heading count as likeness?** Here it does, so hundreds of small source files that
+  are half licence notice make one family.
+- **Is a truncated file a fragment, if zeros pad it to its source's size or more?** Here it isn't,
+  since a fragment has fewer bytes. So with under half of its text left, it's related to nothing.
+  Going by pieces alone would find it.
+- **Should line endings be ignored?** Here bytes are compared, so a 20 KB text and its copy with CR LF
+  are unrelated. Ignoring CR would change many digests.
+- **Are two hard links one file?** Here they are, and only the first name is listed.
+- **May the listing's format grow?** As it is, a listing that's cut between two lines looks whole, and
+  two listings can have one file under two names. A closing line and a file's identity would show these.
 
 ## Rules that must always hold
 1. Identical files get identical digests, whatever they're called and however they're read.
@@ -41,6 +54,7 @@
 - A file or pipe that one run reaches twice, by overlapping folders or by any kind of link, is listed
   under its first name. Each other name gets a note on standard error, which isn't an error.
 - In a name, a backslash and any byte that isn't printable UTF-8 are written as `\xNN`.
+- A file whose path is over about 4,096 bytes can't be read.
 - `digest` goes on after a file that it can't read. `group` and `compare` stop at the first bad line,
   and print no results. They pass over empty lines. A last line with no line ending is bad, since
   it may have been cut short.

@@ -66,12 +66,17 @@ others doubles it. `seq 1 150 | akin digest -` prints:
   be missed.
 
 100% doesn't mean identical, as a changed piece keeps its character one time in 64. So check with
-`cmp` before you delete anything. Someone who wants to can also forge or hide a likeness.
+`cmp` before you delete anything, and if two names came from separate runs of `digest`, check that
+they aren't one file. Someone who wants to can also forge or hide a likeness.
 
-On four cores, `digest` reads about 1 GB a second on each, with a file to a core. `group` takes about
-a second for 100,000 digests, and under 20 s and 3.3 GB for a million, even if they're in huge
-families. Its slow case is unrelated files of one size that all share a long passage, since each such
-pair has to be compared: 5,000 of those take 5 s.
+Percentages count pieces and not bytes. Any amount of padding is one piece, and so is some other
+filler, until it's about three quarters of a file. Then the file is too repetitive to judge.
+
+On four cores, `digest` reads over 600 MB a second on each, with a file to a core. `group` takes a
+second or two for 100,000 digests, and under 20 s and 3.3 GB for a million, if only relatives have
+text in common. But files that share a passage, such as a licence or a letterhead, have to be compared
+pair by pair. So 125,000 system and source files took 40 s, and 20,000 letters with one letterhead
+took 110 s.
 
 ## What's proved
 
@@ -97,7 +102,8 @@ claims of Stet's own libraries as given.
 
 **Grouping**
 - Every entry that `group` has read is either kept for grouping or set apart, and it's set apart
-  exactly when it's too short or repetitive. Families and fragments come only from those kept.
+  exactly when that rule calls it too short or repetitive. Families and fragments come only from
+  those kept.
 - The families are those that trying every pair gives. Relatives are always together, and other files
   are only together if a chain of relatives connects them.
 - The fragments are those that trying every pair gives, each with the closest of the 16
@@ -109,13 +115,15 @@ claims of Stet's own libraries as given.
 - That the hash is any good: edits leave a file similar, and strangers aren't. The built program finds
   500 planted families and their fragments, and links no strangers. The proofs share the hash's
   arithmetic with the code, so that's compared with a plain version, and one digest is pinned.
-- Finding the files in a folder, giving each outcome its own file's name and place, and printing it.
+- Finding the files in a folder, passing over just those that were already reached by another path,
+  giving each outcome its own file's name and place, and printing it.
   The tests use up to 8,193 files, and fail each call to the disk in turn.
 - Splitting a listing into lines, accepting every name that `digest` writes, and giving no results
-  for a listing that's damaged or can't be read to its end.
+  for a listing that has a malformed line, stops partway through one, or can't be read to its end.
+  Other damage isn't noticed, such as the loss of whole lines.
 - The layout of what's printed: `compare` has a line for each pair, and in the report each file has
   just one row, under the right heading and with the right numbers.
 - That files rank in the order that NOTES.md gives, and that the program finishes, and is fast.
 
 Indexes and arithmetic that aren't proved safe are checked as the program runs, and so is the limit
-in package.stet, which lets it read just the files that you name.
+in package.stet, which lets it read just standard input and the files that you name.
