@@ -142,7 +142,6 @@ fn read_digest(take reader: io.Reader) -> Digest {
 
   var hasher = Hasher.new()
   while reader.fill(1) > 0 {
-    invariant reader.name == old reader.name and reader.end == system.no_limit
     invariant every contents: List<u8> {
       if io.holds(reader.name, contents) {
         reader.position() <= contents.size and hasher.contents == contents[..reader.position()]

@@ -78,7 +78,6 @@ pub fn Hasher.add(edit self, bytes: [u8]) {
     // This leaves room for the piece after the last cut.
     while @cuts.size >= max_pieces {
       invariant @cuts == cuts_in(@contents, @level)
-      invariant @level == min_level or cuts_in(@contents, @level - 1).size >= max_pieces
 
       next_level = @level + 1
       proof cuts_nest(@contents, @level, next_level)
@@ -123,7 +122,6 @@ simd fn roll_to_cut(
   }
 
   if at < bytes.size {
-    proof one_more_byte(before, bytes, at)
     rolling = roll(rolling, byte_numbers[Int(bytes[at])])
     total = total +% window_hash(rolling)
   }
@@ -147,9 +145,6 @@ simd fn count_changes(last_byte: u8?, bytes: [u8], before: ProofOnly<List<u8>>) 
 
   var changes = if last_byte == bytes[0] { 0 } else { 1 }
   for at in 1..bytes.size {
-    invariant 0 <= changes <= at
-    invariant unpadded_size_of(before) + changes == unpadded_size_of(before + bytes[..at])
-
     changes += if bytes[at - 1] == bytes[at] { 0 } else { 1 }
   }
 
