@@ -1,24 +1,9 @@
 # Notes
 
 ## Open questions about the spec
-- **May a fragment link two families?** Here it may not, or one licence text or quoted passage would
-  merge every file that holds it. A truncated file joins a family only if enough of it is left to
-  be similar as a whole.
-- **Do identical files that are too short or repetitive form a family?** Here they don't. They're
-  listed apart like any other such file.
-- **May `group` ignore a run that thousands of files share?** Here it may not, by rule 5, so 20,000
-  letters with one letterhead take two minutes, and twice as many take four times as long. Ignoring
-  such runs would skip those pairs, but miss relatives that share nothing else.
-- **Should a common heading count as likeness?** Here it does, so hundreds of small source files that
-  are half licence notice make one family.
 - **Is a truncated file a fragment, if zeros pad it to its source's size or more?** Here it isn't,
   since a fragment has fewer bytes. So with under half of its text left, it's related to nothing.
   Going by pieces alone would find it.
-- **Should line endings be ignored?** Here bytes are compared, so a 20 KB text and its copy with CR LF
-  are unrelated. Ignoring CR would change many digests.
-- **Are two hard links one file?** Here they are, and only the first name is listed.
-- **May the listing's format grow?** As it is, a listing that's cut between two lines looks whole, and
-  two listings can have one file under two names. A closing line and a file's identity would show these.
 
 ## Rules that must always hold
 1. Identical files get identical digests, whatever they're called and however they're read.
@@ -26,10 +11,11 @@
 3. Two digests are called incomparable exactly when they have no piece size in common.
 4. A file that's too short or repetitive to judge is listed apart, and never links a family.
 5. The index only saves time: the report is the one that trying every pair would give, in whatever
-   order the digests come.
+   order the digests come. So no run is ignored, however many files share it.
 6. No file goes missing: each one is in the report, or else an error says why not.
 7. My files are only read, and never changed.
 8. One run of `digest` never makes a file look like a copy of itself, by listing it under two paths.
+9. A fragment never links families. It joins one only if it's similar enough as a whole.
 
 ## Other rules
 - A file is too short if it has under 192 bytes, or under 768 bytes and under 12 pieces. Otherwise
@@ -38,6 +24,7 @@
   growing.
 - A file whose pieces average over four times the piece size gets empty signatures, and so counts as
   having no pieces. That happens to a long table of just a few values.
+- Identical files that are too short or repetitive are listed apart too, and make no family.
 - A run of one byte, such as padding, stays in one piece however long it is, and counts as one byte
   in that average.
 - `compare` says "incomparable" in preference to "too short or repetitive". It doesn't ask for a
@@ -53,6 +40,8 @@
   over in silence, but are read if the command line names them.
 - A file or pipe that one run reaches twice, by overlapping folders or by any kind of link, is listed
   under its first name. Each other name gets a note on standard error, which isn't an error.
+- Two names are one file if they have both the same device and the same inode number, as two hard
+  links do. Files on different devices are different files, whatever their inode numbers.
 - In a name, a backslash and any byte that isn't printable UTF-8 are written as `\xNN`.
 - A file whose path is over about 4,096 bytes can't be read.
 - `digest` goes on after a file that it can't read. `group` and `compare` stop at the first bad line,

@@ -72,6 +72,12 @@ they aren't one file. Someone who wants to can also forge or hide a likeness.
 Percentages count pieces and not bytes. Any amount of padding is one piece, and so is some other
 filler, until it's about three quarters of a file. Then the file is too repetitive to judge.
 
+A common heading counts as likeness, so small files that are half licence notice can make one family.
+Digests are of bytes, line endings included, so a text and its copy with CR LF may be unrelated.
+
+A listing has no closing line and no file identities, so you can cut and join listings with `grep`
+and `cat`. It follows that one that has lost whole lines still looks complete.
+
 On four cores, `digest` reads over 600 MB a second on each, with a file to a core. `group` takes a
 second or two for 100,000 digests, and under 20 s and 3.3 GB for a million, if only relatives have
 text in common. But files that share a passage, such as a licence or a letterhead, have to be compared
