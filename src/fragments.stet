@@ -44,13 +44,34 @@ spec fn found_in(files: [Entry], part: Int, whole: Int) -> Fragment? {
 
   (small, large) = ((try files.get(part)).digest, (try files.get(whole)).digest)
   share_found = try Percent.of(try share_by_edits(small, large))
-  if share_found < 75 or small.size >= large.size or not could_hold(large, small) { return none }
+  if share_found < 75 or not could_hold(large, small) { return none }
   Fragment { part: try u32.of(part), whole: try u32.of(whole), share_found }
 }
 
 spec fn could_hold(large: Digest, small: Digest) -> Bool {
   have_run_in_common(small, large)
     and 4 * compared_with(small, large).size <= 3 * compared_with(large, small).size
+}
+
+// Whether one file holds another, and how much of it, depends on their pieces alone. Their bytes,
+// their names and their ranks make no difference.
+pub proof fn only_pieces_count(
+  files: [Entry],
+  part: FileId,
+  whole: FileId,
+  others: [Entry],
+  other_part: FileId,
+  other_whole: FileId,
+) {
+  require part < files.size, whole < files.size, other_part < others.size, other_whole < others.size
+  require have_same_pieces(files[part].digest, others[other_part].digest)
+  require have_same_pieces(files[whole].digest, others[other_whole].digest)
+  claim found_in(files, part, whole)?.share_found
+    == found_in(others, other_part, other_whole)?.share_found
+}
+
+spec fn have_same_pieces(a: Digest, b: Digest) -> Bool {
+  a.level == b.level and a.signatures == b.signatures
 }
 
 // Returns the fragments in order of rank, each with the file in which most of it is found.

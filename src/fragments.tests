@@ -27,7 +27,7 @@ test "a fragment may have been edited" {
 
 test "padding neither hides a fragment nor makes one" {
   whole = prose(1, 20_000)
-  padding = List.filled(12_000, u8(0))
+  padding = List.filled(each(12_000, 13_999, 14_000, 14_001, 200_000), u8(each(0, 255)))
   expect fragments_among([("whole", whole), ("part", whole[..6000] + padding)]) == ["part in whole"]
   expect fragments_among([("whole", whole), ("padded", whole + padding)]).is_empty()
 }
@@ -73,10 +73,9 @@ fn plain_fragments(entries: [Entry]) -> List<Fragment> {
   var found = List<Fragment>()
   for i, part in entries {
     var holders = List<Fragment>()
-    for j, whole in entries[..i] {
+    for j, whole in entries {
       pieces = part.digest.signatures.get(whole.digest.level - part.digest.level) else continue
       if 4 * pieces.size > 3 * whole.digest.signatures[0].size { continue }
-      if part.digest.size >= whole.digest.size { continue }
       if not samples.have_run_in_common(part.digest, whole.digest) { continue }
       if judge.share_found(part.digest, whole.digest) is some(share) and share >= 75 {
         holders.push(Fragment { part: u32(i), whole: u32(j), share_found: share })

@@ -42,7 +42,7 @@ pub fn digest_of(contents: [u8]) -> Digest {
 pub type HeapSize = Int where 0 <= it <= 60
 
 // Returns digests that are mostly edited, cut or spliced from earlier ones, at several piece sizes.
-// Many pairs are close to a threshold, and some files are too short or repetitive.
+// Many pairs are close to a threshold, and some files are padded, too short or repetitive.
 pub fn tangled_heap(seed: Int, size: HeapSize) -> List<Entry> {
   var rng = random.new(seed), texts = List<List<Symbol>>()
   for _ in 0..size {
@@ -69,7 +69,9 @@ pub fn tangled_heap(seed: Int, size: HeapSize) -> List<Entry> {
       signatures[step] = texts[file].map(symbol => Symbol(symbol ^ u8(level + step)))
     }
 
-    Entry { name: "file{file}", digest: Digest { size: 16 * texts[file].size, level, signatures } }
+    padding = if rng.chance(0.3) { rng.below(2000) } else { 0 }
+    digest = Digest { size: 16 * texts[file].size + padding, level, signatures }
+    Entry { name: "file{file}", digest }
   })
 }
 
