@@ -1,9 +1,7 @@
 # Notes
 
 ## Open questions about the spec
-- **Is a truncated file a fragment, if zeros pad it to its source's size or more?** Here it isn't,
-  since a fragment has fewer bytes. So with under half of its text left, it's related to nothing.
-  Going by pieces alone would find it.
+None.
 
 ## Rules that must always hold
 1. Identical files get identical digests, whatever they're called and however they're read.
@@ -16,6 +14,8 @@
 7. My files are only read, and never changed.
 8. One run of `digest` never makes a file look like a copy of itself, by listing it under two paths.
 9. A fragment never links families. It joins one only if it's similar enough as a whole.
+10. Whether one file that can be judged holds another depends on their pieces, and never on which has
+    more bytes.
 
 ## Other rules
 - A file is too short if it has under 192 bytes, or under 768 bytes and under 12 pieces. Otherwise
@@ -30,7 +30,7 @@
 - `compare` says "incomparable" in preference to "too short or repetitive". It doesn't ask for a
   shared run, so it can give 50% or more to a pair that `group` doesn't link.
 - Percentages are rounded down.
-- A fragment has fewer bytes than its source, at most 3/4 as many pieces, and a run in common with it.
+- A fragment has at most 3/4 as many pieces as its source, and a run in common with it.
   Leaving out its two end pieces, it needs 12 that aren't repetitive, and 75% of them have to be found.
 - A fragment is listed once, with the closest match among the 16 highest-ranking files that hold it.
   It also keeps its own row, in a family or in none.

@@ -2,7 +2,7 @@
 
 Sorts out a heap of files in which no two are quite alike. It gives each file a one-line digest, and
 from the digests alone it finds families of edited or truncated relatives, and likely fragments of
-larger files. It only reads your files.
+other files. It only reads your files.
 
 `stet build -o akin` builds it. Put that on your PATH.
 
@@ -28,6 +28,8 @@ file couldn't be digested, 2 for a bad command line or listing, and 3 if output 
     akin digest heap | akin group
 
 Each row has a file's size and name. In a family, the percentage is its similarity to the largest.
+Sizes count padding, and so does "largest", which needn't be the file with the most text. It may even
+be a padded stump of one of the others.
 
     Family 1
          largest      14103  heap/edited
@@ -62,8 +64,9 @@ others doubles it. `seq 1 150 | akin digest -` prints:
   common are incomparable, which happens when one file is about 8 to 16 times the other, or more.
 - **A family** is connected by pairs that share a run of five characters and are at least 50%
   similar. `akin group --min-similarity 30` allows heavier edits. An index of the runs finds the pairs.
-- **A fragment** is found in one stretch of a larger file. Below about a quarter of that file, it may
-  be missed.
+- **A fragment** is found in one stretch of another file, and has at most three quarters as many pieces.
+  So a truncated draft is found however far it's padded, but padding doesn't make a fragment of a whole
+  copy. Below about a quarter of the other file's text, a fragment may be missed.
 
 100% doesn't mean identical, as a changed piece keeps its character one time in 64. So check with
 `cmp` before you delete anything, and if two names came from separate runs of `digest`, check that
@@ -114,6 +117,8 @@ claims of Stet's own libraries as given.
   are only together if a chain of relatives connects them.
 - The fragments are those that trying every pair gives, each with the closest of the 16
   highest-ranking files that hold it. The share that's found comes from the textbook table too.
+- Whether one file that's kept holds another depends on their pieces, and never on how many bytes they
+  have. Bytes only break ties in rank.
 - The report names every file, and is the same however the digests are ordered or repeated.
 
 ## What's only tested

@@ -1,5 +1,6 @@
-// A file is likely a fragment of a larger one if they share a run, it has at most three quarters as
-// many pieces, and at least three quarters of it is found in one stretch there.
+// A file is likely a fragment of another if they share a run, it has at most three quarters as many
+// pieces, and at least three quarters of it is found in one stretch there. Padding may give it more
+// bytes than the other has.
 part proofs/fragments
 
 import parallel
@@ -151,9 +152,7 @@ fn look_in(catalog: Catalog, part: FileId, whole: FileId) -> Fragment? {
   proved require whole < part < files.size and could_hold(files[whole].digest, files[part].digest)
   claim result == found_in(files, part, whole)
 
-  (small, large) = (catalog.judged[part].digest, catalog.judged[whole].digest)
-  if small.size >= large.size { return none }
-  share_found = try judge.share_found(small, large)
+  share_found = try judge.share_found(catalog.judged[part].digest, catalog.judged[whole].digest)
   if share_found < min_share_found { none } else { Fragment { part, whole, share_found } }
 }
 

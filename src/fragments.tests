@@ -37,11 +37,11 @@ test "a file that only quotes another isn't a fragment of it" {
   expect fragments_among([("whole", whole), ("review", whole[..4000] + prose(2, 4000))]).is_empty()
 }
 
-test "a fragment is smaller, has at most 3/4 as many pieces, and 3/4 of it has to be found" {
+test "a fragment has at most 3/4 as many pieces, and 3/4 of it has to be found" {
   whole = Entry.parse("400:16:ABCDEFGHIJKLMNOPQRST:::  whole")
   expect described([whole, Entry.parse("300:16:0CDEFGxIxKxMN0:::  part")]) == ["part in whole"]
   expect described([whole, Entry.parse("399:16:0CDEFGHIJKLMNO0:::  part")]) == ["part in whole"]
-  expect described([whole, Entry.parse("400:16:0CDEFGHIJKLMNO0:::  part")]).is_empty()
+  expect described([whole, Entry.parse("400:16:0CDEFGHIJKLMNO0:::  part")]) == ["part in whole"]
   expect described([whole, Entry.parse("300:16:0CDEFGHIJKLMNOP0:::  part")]).is_empty()
   expect described([whole, Entry.parse("300:16:0CDEFGxIxKxMx0:::  part")]).is_empty()
 }

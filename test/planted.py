@@ -63,6 +63,17 @@ for part, whole in fragments.items():
 missed = [n for n in range(ORIGINALS) if (str(n), "quarter") not in fragments]
 assert not missed, missed
 
+# Each original's first 40% is padded with zeros, to its size or to several times that.
+pairs = []
+for n in range(ORIGINALS):
+    with open(f"heap/{n}.original", "rb") as file:
+        text = file.read()
+    write(f"{n}.stump", text[:len(text) * 2 // 5].ljust(len(text) * (1 + n % 3), b"\0"))
+    pairs.append((f"heap/{n}.stump", f"heap/{n}.original"))
+report = run("group", input=run("digest", *(name for pair in pairs for name in pair))).decode()
+listed = [row.split()[-1] for row in report.partition("Likely fragments\n")[2].splitlines()]
+assert sorted(zip(listed[::2], listed[1::2])) == sorted(pairs), report
+
 # A file of over 4 GiB, which takes no room on the disk.
 with open("huge", "wb") as file:
     file.seek(1 << 32)
