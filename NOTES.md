@@ -16,6 +16,7 @@ None.
 9. A fragment never links families. It joins one only if it's similar enough as a whole.
 10. Whether one file that can be judged holds another depends on their pieces, and never on which has
     more bytes.
+11. No file is a fragment of itself, and no two files are each a fragment of the other.
 
 ## Other rules
 - A file is too short if it has under 192 bytes, or under 768 bytes and under 12 pieces. Otherwise

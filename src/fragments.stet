@@ -79,6 +79,13 @@ spec fn have_same_pieces(a: Digest, b: Digest) -> Bool {
 pub fn find(catalog: Catalog) -> List<Fragment> {
   claim result == fragments_by_every_pair(catalog.judged)
 
+  // No file is a fragment of itself, and no two are each a fragment of the other. Someone who
+  // deleted the fragments would lose their text.
+  claim every found in result { found.part != found.whole }
+  claim every a in result {
+    every b in result { not (a.whole == b.part and b.whole == a.part) }
+  }
+
   parallel
     .filled_by(catalog.judged.size, file => as_fragment(catalog, u32(file)))
     .filter_map(found => found)
@@ -88,6 +95,7 @@ fn as_fragment(catalog: Catalog, part: FileId) -> Fragment? {
   require part < catalog.judged.size
   spec files = catalog.judged
   claim result == closest(first_holders(files, part, files.size))
+  claim if result is some(found) { found.part == part and found.whole < part }
 
   postings = catalog.index.postings
   spans = possible_holders(catalog, part)
