@@ -129,7 +129,8 @@ claims of Stet's own libraries as given.
   arithmetic with the code, so that's compared with a plain version, and one digest is pinned.
 - Finding the files in a folder, passing over just those that were already reached by another path,
   giving each outcome its own file's name and place, and printing it.
-  The tests use up to 8,193 files, and fail each call to the disk in turn.
+  The tests use up to 8,193 files, give one inode number to files on two devices, and fail each call
+  to the disk in turn.
 - Splitting a listing into lines, accepting every name that `digest` writes, and giving no results
   for a listing that has a malformed line, stops partway through one, or can't be read to its end.
   Other damage isn't noticed, such as the loss of whole lines.

@@ -1,4 +1,5 @@
 // These tests run the real main on a simulated machine.
+import unix
 import server/scenarios { CommandResult, main_host, run_command, start_command }
 import ./samples { digest_of, edited, prose, repeated }
 
@@ -39,6 +40,39 @@ test "a file that's reached by two paths isn't its own relative" with scenarios 
     expect digests.exit_code == 0
     expect digests.stderr
       == `akin: "./heap/only": passed over, as it's the same file as "heap/only"` + "\n"
+  })
+}
+
+// A file's inode number is its size, so that a test can give one number to files on two disks.
+type InodesBySize {}
+
+InodesBySize is FileInfo {
+  fn stat(self, at: system.At, follow: Bool) -> FileInfo.stat {
+    var answer = FileInfo.stat(at, follow)
+    if edit answer is :ok(file) and file.kind is :file { file.inode = file.size }
+    answer
+  }
+
+  forward stat_of, id_of, open_parent, read_folder, read_names, read_link_in, disk_space
+  forward get_attribute, read_attributes, check_access, has_writer_in, real_path_of, take_cause
+  forward forget_causes, are_new_files_private
+}
+
+fn main_with_inodes_by_size() -> u8 {
+  with FileInfo = InodesBySize {} { main() }
+}
+
+test "files with one inode number on two devices each get a line, and no note" with scenarios {
+  (first, second) = ("one", each("one", "two"))
+  paths = each("disks", "{each("disks/a", "disks/a/draft")} {each("disks/b", "disks/b/draft")}")
+  contents: [(Str, [u8])] = [("disks/a/draft", first), ("disks/b/draft", second)]
+  scenarios.run(main_with_inodes_by_size, autostart: false, files: contents, () => {
+    // On one device they're taken for one file, which shows that their numbers do collide.
+    expect run_command("digest {paths}").stdout == line_for("disks/a/draft", first)
+
+    main_host().edit_disk(disk => disk.mount("disks/b"))
+    expected = line_for("disks/a/draft", first) + line_for("disks/b/draft", second)
+    expect run_command("digest {paths}") == CommandResult { stdout: expected }
   })
 }
 
