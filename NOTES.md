@@ -1,7 +1,11 @@
 # Notes
 
 ## Open questions about the spec
-None.
+- **May a tiny whole text be a fragment of its own padded copy?** Here it may, since the edges of
+  padding can add a few pieces, which is a third more if it only has about 15. Of 20,000 texts of 200
+  to 700 bytes, 1 was a fragment of its copy with zeros behind, and 165 of the one with zeros in front.
+  By rule 10 that's so even if the text has padding of its own. Ruling it out needs a new condition on
+  pieces, which would miss some real fragments of such small files.
 
 ## Rules that must always hold
 1. Identical files get identical digests, whatever they're called and however they're read.

@@ -65,8 +65,8 @@ others doubles it. `seq 1 150 | akin digest -` prints:
 - **A family** is connected by pairs that share a run of five characters and are at least 50%
   similar. `akin group --min-similarity 30` allows heavier edits. An index of the runs finds the pairs.
 - **A fragment** is found in one stretch of another file, and has at most three quarters as many pieces.
-  So a truncated draft is found however far it's padded, but padding doesn't make a fragment of a whole
-  copy. Below about a quarter of the other file's text, a fragment may be missed.
+  So a truncated draft is found however far it's padded, but a whole copy that's padded at its end is no
+  fragment of its original. Below about a quarter of the other file's text, a fragment may be missed.
 
 100% doesn't mean identical, as a changed piece keeps its character one time in 64. So check with
 `cmp` before you delete anything, and if two names came from separate runs of `digest`, check that
@@ -74,6 +74,8 @@ they aren't one file. Someone who wants to can also forge or hide a likeness.
 
 Percentages count pieces and not bytes. Any amount of padding is one piece, and so is some other
 filler, until it's about three quarters of a file. Then the file is too repetitive to judge.
+The edges of padding can add a few more pieces, so now and then a whole text of a few hundred bytes is
+listed as a fragment of a copy that's padded differently.
 
 A common heading counts as likeness, so small files that are half licence notice can make one family.
 Digests are of bytes, line endings included, so a text and its copy with CR LF may be unrelated.
