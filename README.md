@@ -120,7 +120,7 @@ claims of Stet's own libraries as given.
 - The fragments are those that trying every pair gives, each with the closest of the 16
   highest-ranking files that hold it. The share that's found comes from the textbook table too.
 - Whether one file that's kept holds another depends on their pieces, and never on how many bytes they
-  have. Bytes only break ties in rank.
+  have.
 - No entry is a fragment of itself, and no two are each a fragment of the other.
 - The report names every file, and is the same however the digests are ordered or repeated.
 
