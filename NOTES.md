@@ -1,28 +1,42 @@
 # Notes
 
 ## Open questions about the spec
-- **May a tiny whole text be a fragment of its own padded copy?** Here it may, since the edges of
-  padding can add a few pieces, which is a third more if it only has about 15. Of 20,000 texts of 200
-  to 700 bytes, 1 was a fragment of its copy with zeros behind, and 165 of the one with zeros in front.
-  By rule 10 that's so even if the text has padding of its own. Ruling it out needs a new condition on
-  pieces, which would miss some real fragments of such small files.
+None.
 
 ## Rules that must always hold
-1. Identical files get identical digests, whatever they're called and however they're read.
+1. Identical files get identical digests of each kind, whatever they're called and however they're read.
 2. Two files are just as similar whichever of them comes first.
 3. Two digests are called incomparable exactly when they have no piece size in common.
 4. A file that's too short or repetitive to judge is listed apart, and never links a family.
 5. The index only saves time: the report is the one that trying every pair would give, in whatever
    order the digests come. So no run is ignored, however many files share it.
-6. No file goes missing: each one is in the report, or else an error says why not.
-7. My files are only read, and never changed.
+6. No file goes missing, with or without `--text`: each one is in the report, or else an error says
+   why not.
+7. My files are only read, and never changed, with or without `--text`.
 8. One run of `digest` never makes a file look like a copy of itself, by listing it under two paths.
 9. A fragment never links families. It joins one only if it's similar enough as a whole.
 10. Whether one file that can be judged holds another depends on their pieces, and never on which has
     more bytes.
 11. No file is a fragment of itself, and no two files are each a fragment of the other.
+12. Files with the same text get the same text digest, whatever their encoding and layout, and however
+    the reads divide them, even inside a character.
+13. No verdict, family or fragment ever comes from a digest of text and a digest of bytes together.
 
 ## Other rules
+- With `--text`, no file is refused for what it holds. Its text comes from these steps, in order.
+  1. A file that begins with FF FE is UTF-16, little-endian, and with FE FF, big-endian. Unpaired
+     surrogates and an odd last byte are dropped. Any other file is UTF-8, where each byte that isn't
+     part of a well-formed character is read as Windows-1252. Bytes 81, 8D, 8F, 90 and 9D are then the
+     code points of those numbers.
+  2. U+0000, U+00AD, U+FEFF and Unicode's 25 white space characters are dropped.
+  3. U+2018 and U+2019 become `'`, and U+201C and U+201D become `"`.
+  4. A run of more than eight of one character is cut to eight.
+- A text digest's line is `text:` and then the line for a file of that name that holds the text in
+  UTF-8. So for a text digest, the rules below count the bytes of that text.
+- In one run of `compare` or `group`, over all its listings, the first digest sets the kind. A digest
+  of the other kind is a bad line, even if it's too short to judge.
+- `group`'s report on text digests begins with `Compared as text. Sizes count only the text.` and an
+  empty line. `compare` has no such heading, and an empty listing prints nothing.
 - A file is too short if it has under 192 bytes, or under 768 bytes and under 12 pieces. Otherwise
   it's too repetitive if it has under 12 pieces, or over a third of its runs are repeats. So a text
   that's written out twice is too repetitive, and so is a file of over 6 TiB or so, where pieces stop
