@@ -77,6 +77,7 @@ fn outranks(a: Entry, b: Entry) -> Bool {
   if piece_count(a) != piece_count(b) { return piece_count(a) > piece_count(b) }
   if a.digest.size != b.digest.size { return a.digest.size > b.digest.size }
   if a.name != b.name { return a.name < b.name }
+  if a.kind != b.kind { return a.kind is :bytes }
   a.digest.signatures < b.digest.signatures
 }
 

@@ -155,9 +155,11 @@ fn read_digest(take reader: io.Reader) -> Digest {
   hasher.digest()
 }
 
-// Blank lines are passed over. Any other line has to be an entry. Every line needs its ending, as a
-// name that's cut short may be another file's.
+// Blank lines are passed over. Any other line has to be an entry, of the same kind as the first in
+// `entries`. Every line needs its ending, as a name that's cut short may be another file's.
 pub fn read_listing(source: Source, edit entries: List<Entry>) {
+  claim if listing.are_of_one_kind(old entries) { listing.are_of_one_kind(entries) }
+
   var reader = io.reader_or_stdin(source.path), line_number = 0
   loop {
     start = reader.position()
@@ -166,7 +168,15 @@ pub fn read_listing(source: Source, edit entries: List<Entry>) {
 
     var line = bytes.strip_suffix("\r") else bytes[..]
     if start == 0 { line = line.strip_prefix(byte_order_mark) else line }
-    if not line.is_empty() { entries.push(parse_line(line, source, line_number)) }
+    if not line.is_empty() {
+      entry = parse_line(line, source, line_number)
+      if entries.first() is some(first) and first.kind != entry.kind {
+        message: LogLine = "digests of text and of bytes can't be mixed"
+        fail BadLine { listing: source.name, line_number, message }
+      }
+
+      entries.push(entry)
+    }
 
     if reader.position() == start + bytes.size {
       message: LogLine = "the line has no ending, so the listing may have been cut short"

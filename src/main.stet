@@ -88,6 +88,8 @@ fn print_groups(listings: Listings, min_similarity: Percent) -> u8 {
 
 // Reports the first fault and returns none, as a report on part of a heap would mislead.
 fn read_listings(listings: Listings) -> List<Entry>? {
+  claim if result is some(entries) { listing.are_of_one_kind(entries) }
+
   var entries = List<Entry>(), sources = listings.map(path => source_of(path))
   if sources.is_empty() { sources.push(Source { name: "-", path: none }) }
   for source in sources {

@@ -387,3 +387,67 @@ test "a file with more bytes has to meet every other condition on a fragment" wi
     "         70%        400  whole",
   ])
 }
+
+// The text digests of `seq 1 3000`, of an edited copy, and of a short story.
+const draft_text = "text:10893:64:Cq17y3mjt9PM98KNn738rvD9yuTCkn5sFGPjhZgH5SoHsiLaCJ2aGTx/Qc9if5fXYsVbeH8GufbeevfY2697OGFg1kKGKMpnq5Xy5om0gQ8bD3NVTJMsDLt6sxaP3NatK68/7IyG2vS+qSAtrd/CkEdRqTaoIOZrG3gGBcB+1Bxd4eVomkhlZ1dwkPtboIu:CP7y/v9P9EhAD5nG9ZgHuJspcx/2W9hbeHXfievf1Gt1kxKpnqfof1D3n1YH08MhkvS+qq4qGdeYvDIwBxdeVomKZxwCt9u:0j86u94uJspc72W9A9ievfekxgPRBnIH08MwvvqNvDKJCmeQt9u:J86ukSOdAUevfExxBnF0YwvvqhmeQt/"
+const edited_text = "text:11073:64:Cqvg7y3m2xkt9PM9UKNn7w8rvD9yFqCknosFGPChZgH5joHs+LeCJ2aGkx/Qc9ifCYsVbeH8VfufbeYvfa2697OGFg4KGKjpnq5Xcom0gQ8bsPNVTJMsDt/t6sPaP3NatK6o7IyG2vS+aSAtrd/CK/EdRqTLoIOZrG3NBcB+1Bqd4eVxmkhlIdwkLtboIu:CXg7y/259PBEh6D52GXZgHfJshjx/2WMbeHeafiYvfPGt4xVpnqmof1xn1Yp03MPkvS+aq4qKHde3vDQwBqdeVxmK/wMt9u:Y2Z6EXX4fJshj72WSeRiYvfzxXPRhnIp03MDvva+vDmAumkPt9u:NZ6ttBKVhYvfzxahn90yDvvajmkPt/"
+const story_text = "text:630:16:AQlwGbwArFi/S0kqfi9ffRAhIKfroEt1oXlGJA3s:7wG0/SEqf7fTFKUr1xcJhs:iG0/SENdlUr1xcqs:iUSENdle1iqs"
+
+test "compare judges digests of text by the same rules, and has no heading" with scenarios {
+  listing: [Str] = [
+    "{draft_text}  draft",
+    "{draft_text}  windows",
+    "{edited_text}  edited",
+    "{story_text}  letter",
+    "text:10:16:n:n:n:n  airy",
+  ]
+  verdicts: [Str] = [
+    "100%\tdraft\twindows",
+    "76%\tdraft\tedited",
+    "4%\tdraft\tletter",
+    "too short or repetitive\tdraft\tairy",
+    "76%\twindows\tedited",
+    "4%\twindows\tletter",
+    "too short or repetitive\twindows\tairy",
+    "4%\tedited\tletter",
+    "too short or repetitive\tedited\tairy",
+    "too short or repetitive\tletter\tairy",
+  ]
+  with_files([], () => {
+    expect run_command("compare", input: listing.join("\n") + "\n")
+      == CommandResult { stdout: verdicts.join("\n") + "\n" }
+  })
+}
+
+fn refusal_to_mix(listing: Str, line_number: Int) -> CommandResult {
+  CommandResult {
+    exit_code: 2,
+    stderr: "akin: {listing}: line {line_number}: digests of text and of bytes can't be mixed\n",
+  }
+}
+
+test "the first digest sets the kind for every listing, even of short files" with scenarios {
+  command = each("compare", "group")
+  files: [(Str, [u8])] = [
+    ("texts", "{story_text}  plain\n"),
+    ("bytes", "\n6:16:F:F:F:F  note\n"),
+    ("empty", "\n"),
+  ]
+  with_files(files, () => {
+    expect run_command("{command} texts bytes") == refusal_to_mix("bytes", 2)
+    expect run_command("{command} empty bytes empty texts") == refusal_to_mix("texts", 1)
+    expect run_command("{command} empty texts empty texts").exit_code == 0
+  })
+}
+
+test "one listing can't have both kinds" with scenarios {
+  listing: [Str] = [
+    "777:16:jbO984ih55FDEbG5Sa8OlSYH4i9WUrgIyNR01jjynlEI4iJ:jNzE5FL8OlBv0vGZjynl2p:jxFxlBve+2p:jVmve7p  plain",
+    "781:16:E99RYd4ihSp5co4jQE7akhtSLN5jeNRL/BdEIYr1xe/:E9yxf5co4jwkhRGB6BdHxxe/:Syr4jMk6Byxe/:3SCp  wrapped",
+    "{story_text}  plain",
+  ]
+  with_files([], () => {
+    expect run_command(each("compare", "group"), input: listing.join("\n") + "\n")
+      == refusal_to_mix("-", 3)
+  })
+}
