@@ -451,3 +451,37 @@ test "one listing can't have both kinds" with scenarios {
       == refusal_to_mix("-", 3)
   })
 }
+
+test "group judges digests of text by the same rules, and says that it does" with scenarios {
+  listing: [Str] = [
+    "{draft_text}  draft",
+    "{draft_text}  windows",
+    "{edited_text}  edited",
+    "text:3779:32:Cq1r75w9rB3mR3mM9P2t9d0BzII9sn7cxMOrfBDGMykxldPN2CsOQ7eVVWzAjALhyOE4GbNjBpZrMhHKa5cqoHNWWyH+ao9iJ5KgOtbnET0Lk4NCJ6cFlPyMW5fXaxsANUI:Cq17y3mjt9PM98KNn738rvD9yuTCkn5sFGPjhZgH5SoHsiLaCJ2aGTx/Qc9if5fXYsVt:CP7y/v9P9EhAD5nG9ZgHuJspcx/2W9ht:0j86u94uJspc72W9m  stump",
+    "text:10005:64:SJvwBVx6LGh5Sm3OFWCYkxN0dyxaRhjga9d66ZlT/eaW+/H2nHpBouGwmN+QdTjSt4WVZd1Mz+tF97oMtq6lD6fINat9zOLXcmJuksMSmjMvcWSCp+Fa5Y8YVOWEIWjtCy7xtLXvgFEF48ngUzVLKwYwWb:SJW+G13CBLchjzLlTHg+/v87Ahj8VA9RMb6fI3TOZ2kHb2vcWS4ja5YuOWEIzCVxtLXOPFrTYwWb:cW+omVcPem/vt/WNRMbEIFM9b9cSjarcyC9/nwlIWb:ceomyPezvt/9KBuM9b+OEyz/JYWb  other",
+    "text:10:16:n:n:n:n  airy",
+    "text:3000:16::::  filler",
+  ]
+  expect_report(listing, [
+    "Compared as text. Sizes count only the text.",
+    "",
+    "Family 1",
+    "     largest      11073  edited",
+    "         76%      10893  draft",
+    "         76%      10893  windows",
+    "",
+    "In no family",
+    "                  10005  other",
+    "                   3779  stump",
+    "",
+    "Likely fragments",
+    "     100% of       3779  stump",
+    "       is in      10893  draft",
+    "",
+    "Too short to judge",
+    "                     10  airy",
+    "",
+    "Too repetitive to judge",
+    "                   3000  filler",
+  ])
+}

@@ -71,7 +71,8 @@ fn describe(judged: [Entry], apart: [Entry], related: [List<FileId>], parts: [Fr
   claim every entry in judged { names(result, entry) }
   claim every entry in apart { names(result, entry) }
 
-  var report = "", has_family = List.filled(judged.size, false)
+  var report = preface(judged.first() else apart.first())
+  var has_family = List.filled(judged.size, false)
   for at, family in related {
     invariant every file, entry in judged {
       if has_family[file] { names(report, entry) }
@@ -98,6 +99,11 @@ fn describe(judged: [Entry], apart: [Entry], related: [List<FileId>], parts: [Fr
   }
 
   report
+}
+
+// The entries are all of one kind, so any of them will do.
+fn preface(entry: Entry?) -> Text {
+  if entry?.kind == :text { "Compared as text. Sizes count only the text.\n" } else { "" }
 }
 
 // The largest file comes first, and each of the others is shown with its similarity to that one.

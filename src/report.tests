@@ -105,3 +105,23 @@ test "a passage that two files share doesn't make them a family" {
     "       is in        900  a",
   ]
 }
+
+test "the report on digests of text differs only in its first two lines" (
+  kind: HeapKind,
+  seed: Int,
+  size: HeapSize,
+) {
+  entries = heap_of(kind, seed, size)
+  heading = if size == 0 { "" } else { "Compared as text. Sizes count only the text.\n\n" }
+  expect groups(entries.map(entry => Entry { ..entry, kind: :text }), 50)
+    == heading + groups(entries, 50)
+}
+
+test "a report says that it's on text even if no file can be judged" {
+  expect groups([Entry.parse("text:0:16::::  blank")], 50).lines() == [
+    "Compared as text. Sizes count only the text.",
+    "",
+    "Too short to judge",
+    "                      0  blank",
+  ]
+}
