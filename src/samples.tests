@@ -33,6 +33,54 @@ pub fn cells(seed: Int, values: [Text], size: Size) -> List<u8> {
   copy text.bytes[..size]
 }
 
+// Returns a file in UTF-16, with its byte-order mark.
+pub fn utf16_bytes(units: [u16], is_big_endian: Bool) -> List<u8> {
+  var bytes = List<u8>()
+  for unit in [u16(0xfeff)] + units {
+    if is_big_endian { bytes.put_be16(unit) } else { bytes.put_le16(unit) }
+  }
+
+  bytes
+}
+
+// Returns a short file in any encoding. It's full of runs, white space, quotes and broken
+// characters.
+pub fn awkward_bytes(seed: Int) -> List<u8> {
+  var rng = random.new(seed), text = ""
+  chars = "ab'\"‘’“”é😀 \n\u{0}\u{85}\u{a0}\u{ad}\u{2028}\u{200b}\u{feff}".char_list()
+  for _ in 0..rng.below(40) {
+    text.add(
+      "{chars[rng.below(chars.size)]}".repeat(if rng.chance(0.3) { rng.below(12) } else { 1 })
+    )
+  }
+
+  var bytes = if rng.chance(0.5) {
+    copy text.bytes
+  } else {
+    utf16_bytes(text.to_utf16(), rng.chance(0.5))
+  }
+
+  for _ in 0..rng.below(4) {
+    bytes.insert(rng.below(bytes.size + 1), u8(rng.below(256)))
+    if rng.chance(0.5) { _ = bytes.remove(rng.below(bytes.size)) }
+  }
+
+  bytes
+}
+
+// Divides the bytes into reads of up to eight, and one more for the rest.
+pub fn in_reads(bytes: [u8], sizes: [u8]) -> List<[u8]> {
+  var reads = List<[u8]>(), rest = bytes
+  for size in sizes {
+    next = rest.first_items(size % 9)
+    reads.push(next)
+    rest = rest[next.size..]
+  }
+
+  reads.push(rest)
+  reads
+}
+
 pub fn digest_of(contents: [u8]) -> Digest {
   var hasher = Hasher.new()
   hasher.add(contents)
