@@ -1,0 +1,47 @@
+// A file's text is what's left of its characters without the marks of how it was saved: its layout,
+// its style of quotes and its padding.
+import ./decoder { Decoder }
+
+const max_run = 8
+
+// The text so far ends with `run` copies of `last`.
+type Tail { last: Char = ' ', run: Size = 0 }
+
+pub type Extractor { decoder: Decoder, tail: Tail = Tail {} }
+
+pub fn Extractor.new() -> Extractor { Extractor { decoder: Decoder.new() } }
+
+// Takes the file's next bytes, and returns the next part of its text.
+pub fn Extractor.add(edit self, bytes: [u8]) -> Text { tidy(@decoder.add(bytes), edit @tail) }
+
+// Returns the rest of the text, when the file ends.
+pub fn Extractor.finish(take self) -> Text { tidy(@decoder.finish(), edit @tail) }
+
+fn tidy(chars: [Char], edit tail: Tail) -> Text {
+  var text = ""
+  for char in chars {
+    if is_dropped(char) { continue }
+    plain = straightened(char)
+    if plain != tail.last { tail = Tail { last: plain } }
+    if tail.run < max_run {
+      text.push_char(plain)
+      tail.run += 1
+    }
+  }
+
+  text
+}
+
+// Saved digests depend on this list, so it doesn't follow a library's idea of white space.
+inline fn is_dropped(char: Char) -> Bool {
+  u32(char) is 0x00 | 0x09..=0x0d | 0x20 | 0x85 | 0xa0 | 0xad | 0x1680 | 0x2000..=0x200a | 0x2028
+    | 0x2029 | 0x202f | 0x205f | 0x3000 | 0xfeff
+}
+
+inline fn straightened(char: Char) -> Char {
+  match char {
+    '‘' | '’' => '\''
+    '“' | '”' => '"'
+    else => char
+  }
+}
