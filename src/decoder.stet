@@ -81,3 +81,47 @@ inline fn utf16_at(bytes: [u8], at: Size, encoding: Encoding) -> (Char?, Size) {
 inline fn unit_at(bytes: [u8], at: Int, encoding: Encoding) -> u16? {
   if encoding is :utf16_le { bytes.le16(at) } else { bytes.be16(at) }
 }
+
+// What a file's characters are, in terms of its bytes alone.
+pub spec fn chars_of(contents: [u8]) -> [Char] {
+  if contents.size >= 2 and contents[0] == 0xff and contents[1] == 0xfe {
+    read_as(:utf16_le, contents)
+  } else if contents.size >= 2 and contents[0] == 0xfe and contents[1] == 0xff {
+    read_as(:utf16_be, contents)
+  } else {
+    read_as(:utf8, contents)
+  }
+}
+
+spec fn read_as(encoding: Encoding, bytes: [u8]) -> [Char] {
+  decreases bytes.size
+
+  if bytes.is_empty() { return [] }
+  if encoding is :utf8 {
+    if not utf8_whole(bytes, 0) {
+      return [in_windows_1252(bytes[0])] + read_as(encoding, bytes[1..])
+    }
+
+    return [Char(u32(utf8_point(bytes, 0)))] + read_as(encoding, bytes[utf8_width(bytes[0])..])
+  }
+
+  if bytes.size == 1 { return [] }
+  first = first_unit(encoding, bytes)
+  if first < 0xd800 or first > 0xdfff { return [Char(u32(first))] + read_as(encoding, bytes[2..]) }
+  if first < 0xdc00 and bytes.size >= 4 and 0xdc00 <= first_unit(encoding, bytes[2..]) <= 0xdfff {
+    point = 0x1_0000 + (first - 0xd800) * 1024 + first_unit(encoding, bytes[2..]) - 0xdc00
+    return [Char(u32(point))] + read_as(encoding, bytes[4..])
+  }
+
+  read_as(encoding, bytes[2..])
+}
+
+spec fn in_windows_1252(byte: u8) -> Char {
+  if 0x80 <= byte < 0xa0 { windows_chars[byte - 0x80] } else { Char(byte) }
+}
+
+spec fn first_unit(encoding: Encoding, bytes: [u8]) -> Int {
+  require bytes.size >= 2
+
+  if encoding is :utf16_le { bytes[0] + 256 * bytes[1] } else { 256 * bytes[0] + bytes[1] }
+}

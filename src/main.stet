@@ -3,7 +3,7 @@ import io
 import system
 import ./files { BadLine, Found, Source }
 import ./judge { Percent }
-import ./listing { Entry }
+import ./listing { Entry, Kind }
 import ./report
 
 // Files are only read, whatever the limits in package.stet allow.
@@ -11,9 +11,13 @@ claim never uses files except [files.read]
 
 // Gives each file a short digest, and finds related files from the digests alone.
 type Command =
-  | digest(paths: Paths)  // print a digest for each file, and each file below a folder
+  | digest(paths: Paths, Digesting)  // print a digest for each file, and each file below a folder
   | compare(listings: Listings)  // say how similar each pair of digests is
   | group(listings: Listings, Grouping)  // sort digests into families, and find fragments
+
+data Digesting {
+  text: Bool,  // digest each file's text, whatever its encoding and layout
+}
 
 data Grouping {
   min_similarity: Percent = 50,  // link two files if they're at least this similar
@@ -27,6 +31,7 @@ type Paths = List<cli.FileOrDash>
 type Listings = List<cli.FileOrDash>
 
 Command is cli.Cli
+Digesting is cli.Cli { text as "-t --text" }
 Grouping is cli.Cli { min_similarity as "-m --min-similarity PERCENT" }
 
 const some_files_unread: u8 = 1
@@ -34,7 +39,7 @@ const bad_listing: u8 = 2
 const output_lost: u8 = 3
 
 // A file that can't be read is reported, and the rest are still digested.
-fn print_digests(paths: Paths) -> u8 {
+fn print_digests(paths: Paths, kind: Kind) -> u8 {
   claim (result == 0) == (io.report never called)
 
   // Success means that every outcome was passed on, and that each one was a digest.
@@ -59,7 +64,7 @@ fn print_digests(paths: Paths) -> u8 {
     Log.line("akin: {quoted(alias)}: passed over, as it's the same file as {quoted(first)}")
   })
 
-  io.with_stdout(print => files.digest_each(sources, outcome => match outcome {
+  io.with_stdout(print => files.digest_each(sources, kind, outcome => match outcome {
     :digested(entry) => print(entry.line())
     :failed(error) => exit_code = report_unread(error)
   })) catch error {
@@ -126,7 +131,7 @@ fn report_lost_output(error: io.Error) -> u8 {
 fn main() -> u8 {
   command = cli.read<Command>("akin") catch error { return cli.report(error) }
   match command {
-    :digest(paths) => print_digests(paths)
+    :digest(paths, digesting) => print_digests(paths, if digesting.text { :text } else { :bytes })
     :compare(listings) => print_comparisons(listings)
     :group(listings, grouping) => print_groups(listings, grouping.min_similarity)
   }

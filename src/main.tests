@@ -1,13 +1,15 @@
 // These tests run the real main on a simulated machine.
 import unix
 import server/scenarios { CommandResult, main_host, run_command, start_command }
-import ./samples { digest_of, edited, prose, repeated }
+import ./samples { digest_of, edited, prose, repeated, utf16_bytes }
 
 fn with_files(contents: [(Str, [u8])], scene: fn()) {
   scenarios.run(main, autostart: false, files: contents, scene)
 }
 
 fn line_for(name: Str, contents: [u8]) -> Text { "{digest_of(contents).text()}  {name}\n" }
+
+fn text_line_for(name: Str, text: [u8]) -> Text { "text:" + line_for(name, text) }
 
 test "a file has the same digest under any name, and on standard input" with scenarios {
   draft = prose(1, 20_000)
@@ -120,12 +122,19 @@ test "a message escapes a name just once" with scenarios {
 // The large file takes several reads, so some of these calls fail when part of it has been hashed.
 test "whichever call to the disk fails, a file has its whole digest or an error" with scenarios {
   (large, small) = (prose(1, 30_000), prose(2, 300))
-  (large_line, small_line) = (line_for("heap/large", large), line_for("heap/small", small))
+  (command, large_line, small_line) = each(
+    ("digest", line_for("heap/large", large), line_for("heap/small", small)),
+    (
+      "digest -t",
+      text_line_for("heap/large", large.replace(" ", "")),
+      text_line_for("heap/small", small.replace(" ", "")),
+    ),
+  )
   with_files([("heap/large", large), ("heap/small", small)], () => {
     var blamed = Set<Text>()
     for good_calls in 0..100 {
       main_host().edit_disk(disk => { disk.failing_calls = [good_calls] })
-      result = run_command("digest heap")
+      result = run_command("{command} heap")
       if result.exit_code == 0 {
         expect result == CommandResult { stdout: large_line + small_line }
         break
@@ -484,4 +493,102 @@ test "group judges digests of text by the same rules, and says that it does" wit
     "Too repetitive to judge",
     "                   3000  filler",
   ])
+}
+
+const wrapped_story = """
+  \t"We'll leave at dawn," said the
+  ferryman, and he counted the coins twice
+  before he put them away. The river had
+  risen in the night, and the café by the
+  landing stood in a foot of brown water.
+
+  \tNobody on the bank believed that the
+  rope would hold. It had been spliced in
+  three places since the autumn, and the
+  post on the far side leaned a little
+  further with every crossing.
+
+  \tThe schoolteacher went first, with her
+  books wrapped in oilcloth. After her
+  came two brothers and a goat, then a tax
+  inspector who hadn't spoken since
+  Tuesday, and last of all the miller's
+  widow.
+
+  \tHalfway over, the current took the bow
+  and swung it round. Somebody began to
+  pray, and somebody else told him to bail
+  instead. By noon they were drying their
+  boots in a barn, and arguing about the
+  fare.
+
+  """
+
+fn story() -> Text {
+  wrapped_story.split_text("\n\n").map(part => part.trim().replace("\n", " ")).join("\n\n") + "\n"
+}
+
+test "a story has one digest of text, however it was saved" with scenarios {
+  curly = story().replace(`"We`, "“We").replace(`"`, "”").replace("'", "’")
+  heap: [(Str, [u8])] = [
+    ("heap/big-endian", utf16_bytes(curly.to_utf16(), true)),
+    ("heap/curly", curly.replace("at dawn", "at\u{a0}dawn").replace("ferryman", "ferry\u{ad}man")),
+    ("heap/legacy", story().bytes.replace("é", [0xe9]).replace("'", [0x92])),
+    ("heap/little-endian", utf16_bytes(wrapped_story.to_utf16(), false)),
+    ("heap/padded", story() + "\u{0}".repeat(100)),
+    ("heap/plain", story()),
+    ("heap/windows", "\u{feff}" + story().replace("\n", "\r\n")),
+    ("heap/wrapped", wrapped_story),
+  ]
+  with_files(heap, () => {
+    expected = heap.map(((name, _)) => "{story_text}  {name}\n").join("")
+    expect run_command("digest --text heap") == CommandResult { stdout: expected }
+  })
+}
+
+test "without --text, line endings still count" with scenarios {
+  with_files([("plain", story()), ("windows", story().replace("\n", "\r\n"))], () => {
+    lines: [Str] = [
+      "777:16:jbO984ih55FDEbG5Sa8OlSYH4i9WUrgIyNR01jjynlEI4iJ:jNzE5FL8OlBv0vGZjynl2p:jxFxlBve+2p:jVmve7p  plain",
+      "784:16:jbO984ih55FDiFrSa8OlSuip4i9WUrgIyNR017jynlEI4if:jNzE5Fct8Ol9v0vG+jynl2B:jxFnl9ver2B:jVlve9B  windows",
+    ]
+    expect run_command("digest plain windows") == CommandResult { stdout: lines.join("\n") + "\n" }
+  })
+}
+
+test "only white space, curly quotes and long runs are changed" with scenarios {
+  (name, contents, digest): (Str, Text, Str) = each(
+    ("blank", " \t\r\n\u{3000}\u{2028}\u{0}\u{feff}\n", "0:16::::"),
+    ("seven", "a{"é".repeat(7)}b", "16:16:bja:H:H:H"),
+    ("eight", "a{"é".repeat(8)}b", "18:16:bjm:D:D:D"),
+    ("nine", "a{"é".repeat(9)}b", "18:16:bjm:D:D:D"),
+    ("spaced", "a{"é \n".repeat(20)}b", "18:16:bjm:D:D:D"),
+    ("quotes", "‘'’".repeat(4), "8:16:M:M:M:M"),
+    ("upper", "A{"É".repeat(8)}B", "18:16:r4:r4:r4:n"),
+    ("kept", "a\u{200b}—\u{1f}😀b", "13:16:sE:sE:D:D"),
+  )
+  with_files([(name, contents)], () => {
+    expect run_command("digest -t {name}") == CommandResult { stdout: "text:{digest}  {name}\n" }
+  })
+}
+
+test "--text reads standard input, and goes on after an error" with scenarios {
+  with_files([], () => {
+    input = List.filled_by(150, n => "{n + 1}\r\n").join("")
+    expect run_command("digest --text missing -", input: input) == CommandResult {
+      exit_code: 1,
+      stdout: "text:342:16:shqjDodpcQ5wy9CL3SUL3cPMRd:Cq1r75w9rB3mRd:Cq17y3m3:CP7y/3  -\n",
+      stderr: "akin: \"missing\": no such file or folder\n",
+    }
+  })
+}
+
+// Each character takes four bytes, and is shifted so that the reads end inside one.
+test "a character is whole even if a read ends inside it" with scenarios {
+  text = "abc"[..each(0..4)] + List.filled_by(5000, n => "{Char(u32(0x1_0000 + n))}").join("")
+  contents = each(copy text.bytes, utf16_bytes(text.to_utf16(), each(false, true)))
+  with_files([("a", contents)], () => {
+    expected = text_line_for("a", text) + text_line_for("-", text)
+    expect run_command("digest -t a -", input: contents) == CommandResult { stdout: expected }
+  })
 }

@@ -1,6 +1,6 @@
 // A file's text is what's left of its characters without the marks of how it was saved: its layout,
 // its style of quotes and its padding.
-import ./decoder { Decoder }
+import ./decoder { Decoder, chars_of }
 
 const max_run = 8
 
@@ -45,3 +45,36 @@ inline fn straightened(char: Char) -> Char {
     else => char
   }
 }
+
+// What a file's text is, in UTF-8 and in terms of its bytes alone.
+pub spec fn text_of(contents: [u8]) -> [u8] { in_utf8(tidied(chars_of(contents))) }
+
+spec fn tidied(chars: [Char]) -> [Char] {
+  with_runs_cut(chars.filter(char => not is_blank(char)).map(char => with_plain_quote(char)))
+}
+
+spec fn is_blank(char: Char) -> Bool {
+  point = Int(char)
+  [0x0, 0xad, 0xfeff].has(point)
+    or [0x20, 0x85, 0xa0, 0x1680, 0x2028, 0x2029, 0x202f, 0x205f, 0x3000].has(point)
+    or 0x9 <= point <= 0xd
+    or 0x2000 <= point <= 0x200a
+}
+
+spec fn with_plain_quote(char: Char) -> Char {
+  if 0x2018 <= Int(char) <= 0x2019 { return '\'' }
+  if 0x201c <= Int(char) <= 0x201d { '"' } else { char }
+}
+
+spec fn with_runs_cut(chars: [Char]) -> [Char] {
+  last = chars.last() else return []
+  with_runs_cut(chars[..chars.size - 1]) + if last_run_size(chars) <= 8 { [last] } else { [] }
+}
+
+spec fn last_run_size(chars: [Char]) -> Int {
+  last = chars.last() else return 0
+  earlier = chars[..chars.size - 1]
+  if earlier.last() == last { last_run_size(earlier) + 1 } else { 1 }
+}
+
+spec fn in_utf8(chars: [Char]) -> [u8] { chars.flat_map(char => utf8_of(Int(char))) }
