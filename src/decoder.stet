@@ -1,4 +1,5 @@
 // Turns a file's bytes into characters as they're read, guessing its encoding from the first two.
+part proofs/decoder
 
 type Encoding = utf8 | utf16_le | utf16_be
 
@@ -12,12 +13,34 @@ const windows_chars: [Char; 32] = [
 ]
 
 // The last few bytes are held back, since the next read may change what they mean.
-pub type Decoder { encoding: Encoding? = none, held: List<u8> = [] }
+pub type Decoder {
+  encoding: Encoding? = none,
+  held: List<u8> = [],
+  pub readonly contents: ProofOnly<List<u8>> = proof_only([]),
+  pub readonly chars: ProofOnly<List<Char>> = proof_only([]),
+}
+  claim @held.size < max_char_size
+  claim if @encoding is none { @held == @contents and @chars.is_empty() }
 
-pub fn Decoder.new() -> Decoder { Decoder {} }
+  // The characters that have been returned are right, however the file goes on.
+  claim if @encoding is some(encoding) {
+    @contents.size >= 2
+      and encoding == marked_encoding(@contents)
+      and is_settled(encoding, @contents, @chars, @held)
+  }
+
+pub fn Decoder.new() -> Decoder {
+  claim result.contents.is_empty() and result.chars.is_empty()
+
+  Decoder {}
+}
 
 // Returns the next characters. A byte-order mark is one of them, as U+FEFF.
 pub fn Decoder.add(edit self, bytes: [u8]) -> List<Char> {
+  claim @contents == old @contents + bytes and @chars == old @chars + result
+
+  proof more_can_be_held(@encoding, @contents, @chars, @held, bytes)
+  @contents = proof_only(@contents + bytes)
   @held.extend(bytes)
   if @held.size < max_char_size { return [] }
 
@@ -25,15 +48,20 @@ pub fn Decoder.add(edit self, bytes: [u8]) -> List<Char> {
   (chars, used) = decode(encoding, @held, @held.size - max_char_size + 1)
   @encoding = encoding
   @held.remove_range(0, used)
+  @chars = proof_only(@chars + chars)
   chars
 }
 
 // Returns the characters that are left when the file ends.
 pub fn Decoder.finish(self) -> List<Char> {
+  claim @chars + result == chars_of(@contents)
+
   decode(@encoding else encoding_of(@held), @held, @held.size).0
 }
 
 fn encoding_of(start: [u8]) -> Encoding {
+  claim result == marked_encoding(start)
+
   match start {
     [0xff, 0xfe, ..] => :utf16_le
     [0xfe, 0xff, ..] => :utf16_be
@@ -44,15 +72,25 @@ fn encoding_of(start: [u8]) -> Encoding {
 // Returns the characters that begin before `end`, and how many bytes that took.
 fn decode(encoding: Encoding, bytes: [u8], end: Size) -> (List<Char>, Size) {
   require end <= bytes.size
+  claim end <= result.1 <= bytes.size
+  claim every rest: Unread {
+    if rest.bytes.is_empty() or end + 3 <= bytes.size {
+      read_as(encoding, bytes + rest.bytes)
+        == result.0 + read_as(encoding, bytes[result.1..] + rest.bytes)
+    }
+  }
 
   var chars = List<Char>(), at: Size = 0
   chars.reserve(end)
   while at < end {
-    (found, size) = match encoding {
-      :utf8 => utf8_at(bytes, at)
-      :utf16_le | :utf16_be => utf16_at(bytes, at, encoding)
+    invariant at <= bytes.size
+    invariant every rest: Unread {
+      if rest.bytes.is_empty() or end + 3 <= bytes.size {
+        read_as(encoding, bytes + rest.bytes) == chars + read_as(encoding, bytes[at..] + rest.bytes)
+      }
     }
 
+    (found, size) = char_at(bytes, at, encoding)
     if found is some(char) { chars.push(char) }
     at += size
   }
@@ -60,7 +98,34 @@ fn decode(encoding: Encoding, bytes: [u8], end: Size) -> (List<Char>, Size) {
   (chars, at)
 }
 
+// Returns the character that begins here, if one does, and how many bytes to go on by.
+inline fn char_at(bytes: [u8], at: Size, encoding: Encoding) -> (Char?, Size) {
+  require at < bytes.size
+  claim 1 <= result.1 <= bytes.size - at
+  claim every rest: Unread {
+    if rest.bytes.is_empty() or at + 4 <= bytes.size {
+      read_as(encoding, bytes[at..] + rest.bytes)
+        == (if result.0 is some(char) { [char] } else { [] })
+          + read_as(encoding, bytes[at + result.1..] + rest.bytes)
+    }
+  }
+
+  match encoding {
+    :utf8 => utf8_at(bytes, at)
+    :utf16_le | :utf16_be => utf16_at(bytes, at, encoding)
+  }
+}
+
 inline fn utf8_at(bytes: [u8], at: Size) -> (Char?, Size) {
+  require at < bytes.size
+  claim if utf8_whole(bytes, at) {
+    result.0 is some(char)
+      and Int(char) == utf8_point(bytes, at)
+      and result.1 == utf8_width(bytes[at])
+  } else {
+    result.0 == in_windows_1252(bytes[at]) and result.1 == 1
+  }
+
   if bytes.decode_char(at) is some((char, size)) { return (char, size) }
   byte = bytes[at]
   (if byte is 0x80..=0x9f { windows_chars[byte - 0x80] } else { Char(byte) }, 1)
@@ -83,14 +148,12 @@ inline fn unit_at(bytes: [u8], at: Int, encoding: Encoding) -> u16? {
 }
 
 // What a file's characters are, in terms of its bytes alone.
-pub spec fn chars_of(contents: [u8]) -> [Char] {
-  if contents.size >= 2 and contents[0] == 0xff and contents[1] == 0xfe {
-    read_as(:utf16_le, contents)
-  } else if contents.size >= 2 and contents[0] == 0xfe and contents[1] == 0xff {
-    read_as(:utf16_be, contents)
-  } else {
-    read_as(:utf8, contents)
-  }
+pub spec fn chars_of(contents: [u8]) -> [Char] { read_as(marked_encoding(contents), contents) }
+
+spec fn marked_encoding(contents: [u8]) -> Encoding {
+  if contents.size < 2 { return :utf8 }
+  if contents[0] == 0xff and contents[1] == 0xfe { return :utf16_le }
+  if contents[0] == 0xfe and contents[1] == 0xff { :utf16_be } else { :utf8 }
 }
 
 spec fn read_as(encoding: Encoding, bytes: [u8]) -> [Char] {

@@ -156,9 +156,15 @@ fn read_digest(take reader: io.Reader, kind: Kind) -> Digest {
   while reader.fill(1) > 0 {
     invariant every contents: List<u8> {
       if io.holds(reader.name, contents) {
-        reader.position() <= contents.size and hasher.contents == contents[..reader.position()]
+        reader.position() <= contents.size
+          and contents[..reader.position()] == match kind {
+            :bytes => hasher.contents
+            :text => extractor.decoder.contents
+          }
       }
     }
+
+    invariant if kind is :text { hasher.contents == extractor.text() }
 
     match kind {
       :bytes => hasher.add(reader.buffered())

@@ -7,19 +7,45 @@ const max_run = 8
 // The text so far ends with `run` copies of `last`.
 type Tail { last: Char = ' ', run: Size = 0 }
 
-pub type Extractor { decoder: Decoder, tail: Tail = Tail {} }
+pub type Extractor { pub readonly decoder: Decoder, tail: Tail = Tail {} }
+  claim is_tail_of(@tail, @decoder.chars)
 
-pub fn Extractor.new() -> Extractor { Extractor { decoder: Decoder.new() } }
+// All the text that `add` has returned.
+pub spec fn Extractor.text(self) -> [u8] { in_utf8(tidied(@decoder.chars)) }
+
+pub fn Extractor.new() -> Extractor {
+  claim result.decoder.contents.is_empty() and result.text().is_empty()
+
+  Extractor { decoder: Decoder.new() }
+}
 
 // Takes the file's next bytes, and returns the next part of its text.
-pub fn Extractor.add(edit self, bytes: [u8]) -> Text { tidy(@decoder.add(bytes), edit @tail) }
+pub fn Extractor.add(edit self, bytes: [u8]) -> Text {
+  claim @decoder.contents == old @decoder.contents + bytes
+  claim @text() == (old self).text() + result
+
+  before = @decoder.chars
+  tidy(@decoder.add(bytes), edit @tail, before)
+}
 
 // Returns the rest of the text, when the file ends.
-pub fn Extractor.finish(take self) -> Text { tidy(@decoder.finish(), edit @tail) }
+pub fn Extractor.finish(self) -> Text {
+  claim @text() + result == text_of(@decoder.contents)
 
-fn tidy(chars: [Char], edit tail: Tail) -> Text {
+  var tail = copy @tail
+  tidy(@decoder.finish(), edit tail, @decoder.chars)
+}
+
+fn tidy(chars: [Char], edit tail: Tail, before: ProofOnly<List<Char>>) -> Text {
+  proved require is_tail_of(tail, before)
+  claim is_tail_of(tail, before + chars)
+  claim in_utf8(tidied(before + chars)) == in_utf8(tidied(before)) + result
+
   var text = ""
-  for char in chars {
+  for at, char in chars {
+    invariant is_tail_of(tail, before + chars[..at])
+    invariant in_utf8(tidied(before + chars[..at])) == in_utf8(tidied(before)) + text
+
     if is_dropped(char) { continue }
     plain = straightened(char)
     if plain != tail.last { tail = Tail { last: plain } }
@@ -49,8 +75,15 @@ inline fn straightened(char: Char) -> Char {
 // What a file's text is, in UTF-8 and in terms of its bytes alone.
 pub spec fn text_of(contents: [u8]) -> [u8] { in_utf8(tidied(chars_of(contents))) }
 
-spec fn tidied(chars: [Char]) -> [Char] {
-  with_runs_cut(chars.filter(char => not is_blank(char)).map(char => with_plain_quote(char)))
+spec fn tidied(chars: [Char]) -> [Char] { with_runs_cut(plain_chars(chars)) }
+
+spec fn plain_chars(chars: [Char]) -> [Char] {
+  chars.filter(char => not is_blank(char)).map(char => with_plain_quote(char))
+}
+
+spec fn is_tail_of(tail: Tail, chars: [Char]) -> Bool {
+  plain = plain_chars(chars)
+  tail.run == min(last_run_size(plain), 8) and (plain.is_empty() or plain.last() == tail.last)
 }
 
 spec fn is_blank(char: Char) -> Bool {
