@@ -5,7 +5,7 @@ import parallel
 import ./digest { Digest }
 import ./index { Index, Span, are_postings_of, covers, has_one_run }
 import ./judge { can_be_judged, compared_with, doubt_about, have_piece_size_in_common }
-import ./listing { Entry }
+import ./listing { Entry, are_of_one_kind }
 import ./runs { has_run, run_at, run_count, share_a_run }
 
 pub data PieceCounts { fewest: Int, most: Int }
@@ -22,8 +22,12 @@ pub type Catalog {
   claim is_ranked(@judged) and is_ranked(@apart)
   claim are_postings_of(@index.postings, @judged)
 
+  // So no family or fragment comes from a digest of text and a digest of bytes together.
+  claim are_of_one_kind(@judged)
+
 // An entry that's given twice counts once, so that a file isn't its own relative.
 pub fn Catalog.new(take entries: List<Entry>) -> Catalog {
+  proved require are_of_one_kind(entries)
   claim is_catalog_of(result, old entries)
 
   rank(edit entries)

@@ -4,10 +4,12 @@ import ./families
 import ./fragments { Fragment }
 import ./index { FileId }
 import ./judge { Doubt, Percent }
-import ./listing { Entry }
+import ./listing { Entry, are_of_one_kind }
 
 // Passes on a line for each pair. No name has a tab in it, so tabs divide the fields.
 pub fn each_comparison<E>(entries: [Entry], print: fn([u8]) fails E) {
+  proved require are_of_one_kind(entries)
+
   for at, a in entries {
     for b in entries[at + 1..] {
       verdict = match judge.compare(a.digest, b.digest) {
@@ -24,6 +26,7 @@ pub fn each_comparison<E>(entries: [Entry], print: fn([u8]) fails E) {
 // Each file has exactly one row: in a family, in no family, or set apart. The fragments are
 // listed besides, and have no effect on the families.
 pub fn groups(take entries: List<Entry>, min_similarity: Percent) -> Text {
+  proved require are_of_one_kind(entries)
   claim every entry in old entries { names(result, entry) }
 
   // So the claims on the catalog, the families and the fragments are about what's printed.
@@ -46,6 +49,7 @@ pub proof fn order_is_ignored(
   shuffled: List<Entry>,
   min_similarity: Percent,
 ) {
+  require are_of_one_kind(entries)
   require every entry in entries { shuffled.has(entry) }
   require every entry in shuffled { entries.has(entry) }
   claim if groups(entries, min_similarity) returns ours
