@@ -1,7 +1,7 @@
 // Turns a file's bytes into characters as they're read, guessing its encoding from the first two.
 part proofs/decoder
 
-type Encoding = utf8 | utf16_le | utf16_be
+pub type Encoding = utf8 | utf16_le | utf16_be
 
 // In every encoding, this many bytes are enough to tell which character comes next.
 const max_char_size = 4
@@ -187,4 +187,34 @@ spec fn first_unit(encoding: Encoding, bytes: [u8]) -> Int {
   require bytes.size >= 2
 
   if encoding is :utf16_le { bytes[0] + 256 * bytes[1] } else { 256 * bytes[0] + bytes[1] }
+}
+
+// The file that an editor writes for these characters. In UTF-16 it begins with a byte-order mark.
+pub spec fn saved_as(encoding: Encoding, chars: [Char]) -> [u8] {
+  (mark_for(encoding) + chars).flat_map(char => bytes_for(encoding, char))
+}
+
+pub spec fn mark_for(encoding: Encoding) -> [Char] {
+  if encoding is :utf8 { [] } else { ['\u{feff}'] }
+}
+
+spec fn bytes_for(encoding: Encoding, char: Char) -> [u8] {
+  point = Int(char)
+  if encoding is :utf8 { return utf8_of(point) }
+  if point < 0x1_0000 { return unit_bytes(encoding, u16(point)) }
+  unit_bytes(encoding, u16(0xd800 + (point - 0x1_0000) / 1024))
+    + unit_bytes(encoding, u16(0xdc00 + point % 1024))
+}
+
+spec fn unit_bytes(encoding: Encoding, unit: u16) -> [u8] {
+  (high, low) = (u8(unit / 256), u8(unit % 256))
+  if encoding is :utf16_le { [low, high] } else { [high, low] }
+}
+
+// No character is lost or misread, whichever encoding it was saved in.
+pub proof fn saved_chars_read_back(encoding: Encoding, chars: [Char]) {
+  claim chars_of(saved_as(encoding, chars)) == mark_for(encoding) + chars
+
+  all_read_back(encoding, mark_for(encoding) + chars)
+  prove marked_encoding(saved_as(encoding, chars)) == encoding
 }

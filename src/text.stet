@@ -1,6 +1,6 @@
 // A file's text is what's left of its characters without the marks of how it was saved: its layout,
 // its style of quotes and its padding.
-import ./decoder { Decoder, chars_of }
+import ./decoder { Decoder, Encoding, chars_of, saved_as }
 
 const max_run = 8
 
@@ -74,6 +74,16 @@ inline fn straightened(char: Char) -> Char {
 
 // What a file's text is, in UTF-8 and in terms of its bytes alone.
 pub spec fn text_of(contents: [u8]) -> [u8] { in_utf8(tidied(chars_of(contents))) }
+
+// Two drafts that differ only in white space and the style of their quotes have one text, whichever
+// encoding each is saved in.
+pub proof fn saving_is_ignored(a: [Char], a_encoding: Encoding, b: [Char], b_encoding: Encoding) {
+  require plain_chars(a) == plain_chars(b)
+  claim text_of(saved_as(a_encoding, a)) == text_of(saved_as(b_encoding, b))
+
+  decoder.saved_chars_read_back(a_encoding, a)
+  decoder.saved_chars_read_back(b_encoding, b)
+}
 
 spec fn tidied(chars: [Char]) -> [Char] { with_runs_cut(plain_chars(chars)) }
 

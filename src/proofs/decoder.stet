@@ -31,3 +31,16 @@ proof fn more_can_be_held(
     }
   }
 }
+
+proof fn one_reads_back(encoding: Encoding, char: Char, rest: [u8]) {
+  claim read_as(encoding, bytes_for(encoding, char) + rest) == [char] + read_as(encoding, rest)
+}
+
+proof fn all_read_back(encoding: Encoding, chars: [Char]) {
+  claim read_as(encoding, chars.flat_map(char => bytes_for(encoding, char))) == chars
+
+  if chars.first() is some(first) {
+    all_read_back(encoding, chars[1..])
+    one_reads_back(encoding, first, chars[1..].flat_map(char => bytes_for(encoding, char)))
+  }
+}
