@@ -34,6 +34,11 @@ test "a byte that isn't part of a well-formed character is Windows-1252" {
   expect_chars([0xf4, 0x91, 0x80, 0x80], "ô‘€€")
 }
 
+test "Windows-1252 that happens to be well-formed is read as UTF-8" {
+  expect_chars([0xe9, 0x92, 0x92], "\u{9492}")  // é’’
+  expect_chars([0xc9, 0x94], "\u{254}")         // É”
+}
+
 test "unpaired surrogates and an odd last byte are dropped" {
   (high, low) = (u16(0xd83d), u16(0xde00))
   (is_big_endian, odd) = (each(false, true), each("", "x"))

@@ -76,7 +76,7 @@ tail -n 1 out > last
 
 # Every command says so if its output is lost.
 "$PROGRAM" digest heap odd > listing
-for arguments in 'digest heap' 'compare listing' 'group listing'; do
+for arguments in 'digest heap' 'digest --text heap' 'compare listing' 'group listing'; do
   expect_exit 3 sh -c "\"\$PROGRAM\" $arguments > /dev/full"
   expect_text err 'the output is incomplete'
 done
