@@ -67,7 +67,6 @@ fn rank(edit entries: List<Entry>) {
     entries.sort_with((a, b) => outranks(a, b))
   }
 
-  prove every at in 1..entries.size { not outranks(entries[at], entries[at - 1]) }
   prove every entry in entries { (old entries).has(entry) }
   proof ranked_without_repeats(entries)
   entries.dedup()

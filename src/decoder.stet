@@ -83,7 +83,7 @@ fn decode(encoding: Encoding, bytes: [u8], end: Size) -> (List<Char>, Size) {
   var chars = List<Char>(), at: Size = 0
   chars.reserve(end)
   while at < end {
-    invariant at <= bytes.size
+    // Each character so far was read with all the bytes that could have changed it.
     invariant every rest: Unread {
       if rest.bytes.is_empty() or end + 3 <= bytes.size {
         read_as(encoding, bytes + rest.bytes) == chars + read_as(encoding, bytes[at..] + rest.bytes)

@@ -56,8 +56,10 @@ pub proof fn there_is_one_answer(
   require are_family_labels(a, files, min_similarity), are_family_labels(b, files, min_similarity)
   claim a == b
 
-  // Each answer keeps the other's families whole, so neither gives a file a lower label.
+  // Each answer keeps the other's families whole.
   prove every file in 0..files.size { a[file] == a[b[file]] and b[file] == b[a[file]] }
+
+  // So neither gives a file a lower label.
   prove every file in 0..files.size { a[file] <= b[file] and b[file] <= a[file] }
 }
 

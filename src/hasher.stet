@@ -61,6 +61,7 @@ pub fn Hasher.add(edit self, bytes: [u8]) {
 
   var rest = bytes
   while not rest.is_empty() {
+    // No byte is lost or taken twice.
     invariant @contents + rest == old @contents + bytes
 
     (count, rolling, total) =
@@ -77,6 +78,7 @@ pub fn Hasher.add(edit self, bytes: [u8]) {
 
     // This leaves room for the piece after the last cut.
     while @cuts.size >= max_pieces {
+      // Giving up a level leaves just the next level's cuts.
       invariant @cuts == cuts_in(@contents, @level)
 
       next_level = @level + 1
