@@ -9,6 +9,7 @@ other files. It only reads your files.
 | Command | What it prints |
 |-|-|
 | `akin digest PATH...` | A line for each file, and each file below a folder. `-` is standard input. |
+| `akin digest --text PATH...` | The same, of each file's text instead of its bytes. `-t` is short for it. |
 | `akin group [LISTING...]` | The families, the likely fragments, and the files that can't be judged |
 | `akin compare [LISTING...]` | A verdict on every pair: a percentage, `incomparable`, or `too short or repetitive` |
 
@@ -50,6 +51,47 @@ be a padded stump of one of the others.
     Too repetitive to judge
                        3500  heap/filler
 
+## Drafts that were saved in different ways
+
+A plain digest is of bytes, so a draft and its copy with CR LF, rewrapped or in UTF-16 may be
+unrelated. Use `--text` for plain text that has been through different editors or machines. Leave it
+off for other files, or where white space matters.
+
+    mkdir saved
+    seq 1 3000 > saved/draft
+    sed 's/$/\r/' saved/draft > saved/windows
+    fmt -w 60 saved/draft > saved/rewrapped
+    iconv -f UTF-8 -t UTF-16 saved/draft > saved/utf16
+    akin digest --text saved | akin group
+
+That prints:
+
+    Compared as text. Sizes count only the text.
+
+    Family 1
+         largest      10893  saved/draft
+            100%      10893  saved/rewrapped
+            100%      10893  saved/utf16
+            100%      10893  saved/windows
+
+A file that begins with UTF-16's byte-order mark is read as UTF-16. Any other is read as UTF-8, and
+the bytes that don't fit as Windows-1252. Then white space, NULs, soft hyphens and byte-order marks
+are dropped, curly quotes are made straight, and a run of one character is cut to eight. Nothing else
+changes, not even case. NOTES.md has the exact steps.
+
+Each line is `text:` and then the digest of that text in UTF-8. So its size is the text's, and that
+decides whether it's too short to judge. `group` and `compare` need no option, but they refuse to mix
+digests of text and of bytes, so digest the whole heap one way.
+
+With `--text`, `digest` reads over 100 MB of text a second on each core, and about 40 MB of random
+bytes. One file takes about 3 MB of memory, even if it has 5 GB.
+
+- The encoding is only a guess. UTF-16 that has lost its first bytes may be missed, and so may a copy
+  in any encoding but these. A few sequences in Windows-1252, such as `É”`, are also well-formed UTF-8,
+  and are read as that, so such a copy counts as slightly edited.
+- Formats such as .docx and PDF aren't unpacked.
+- Equal digests of text don't mean equal files, and one file may have all the layout that another lost.
+
 ## How it works
 
 A rolling hash decides where each piece of a file ends, so an edit changes only the pieces around it.
@@ -78,12 +120,11 @@ The edges of padding can add a few more pieces, so now and then a whole text of 
 listed as a fragment of a copy that's padded differently.
 
 A common heading counts as likeness, so small files that are half licence notice can make one family.
-Digests are of bytes, line endings included, so a text and its copy with CR LF may be unrelated.
 
 A listing has no closing line and no file identities, so you can cut and join listings with `grep`
 and `cat`. It follows that one that has lost whole lines still looks complete.
 
-On four cores, `digest` reads over 600 MB a second on each, with a file to a core. `group` takes a
+On four cores, a plain `digest` reads over 600 MB a second on each, with a file to a core. `group` takes a
 second or two for 100,000 digests, and under 20 s and 3.3 GB for a million, if only relatives have
 text in common. But files that share a passage, such as a licence or a letterhead, have to be compared
 pair by pair. So 125,000 system and source files took 40 s, and 20,000 letters with one letterhead
@@ -96,15 +137,22 @@ claims of Stet's own libraries as given.
 
 **Digests**
 - A digest depends on a file's bytes alone, however the reads divide them, so identical files get
-  identical digests. That supposes that the file doesn't change while it's read.
+  identical digests of each kind. That supposes that the file doesn't change while it's read.
+- With `--text`, it's the digest of the text that the four steps in NOTES.md give, even if a read ends
+  inside a character. So files with the same text get the same digest. The proof shares its table of
+  Windows-1252 with the code, so that's only tested.
+- Two drafts that differ only in the characters that are dropped, and in straight or curly quotes, have
+  the same text, whether each is in UTF-8 or in either kind of UTF-16 with its byte-order mark.
 - A file gets a digest only if it was read to its end and no read failed.
 - Unless its output is lost, `digest` has as many outcomes as the files that it set out to read. It
   exits with 0 only if each of those is a digest, and exactly when it has reported no error.
 - A digest that's written reads back the same, and a line that's written is either refused or read
-  as the same digest and name. Parsing a line never panics.
+  as the same kind, digest and name. Parsing a line never panics.
 - Files are only read, and never changed.
 
 **Comparing**
+- The entries that `compare` or `group` judges in one run are all of text or all of bytes, so no
+  verdict, family or fragment comes from both.
 - Similarity is the share of the longer signature that needs no edit, by the textbook edit distance.
   It's 100% exactly when the two signatures are equal.
 - Two digests get the same verdict and the same similarity in either order.
@@ -129,6 +177,9 @@ claims of Stet's own libraries as given.
 - That the hash is any good: edits leave a file similar, and strangers aren't. The built program finds
   500 planted families and their fragments, and links no strangers. The proofs share the hash's
   arithmetic with the code, so that's compared with a plain version, and one digest is pinned.
+- That `--text` chooses digests of text, reads Windows-1252 by the right table, and refuses no file.
+  The built program agrees with Python's codecs on every character and on 600 files of noise, and
+  links 120 drafts that are each saved in five ways. Its memory was only measured by hand.
 - Finding the files in a folder, passing over just those that were already reached by another path,
   giving each outcome its own file's name and place, and printing it.
   The tests use up to 8,193 files, give one inode number to files on two devices, and fail each call
@@ -136,8 +187,9 @@ claims of Stet's own libraries as given.
 - Splitting a listing into lines, accepting every name that `digest` writes, and giving no results
   for a listing that has a malformed line, stops partway through one, or can't be read to its end.
   Other damage isn't noticed, such as the loss of whole lines.
+- That listings of one kind are accepted, and which line is blamed when the kinds are mixed.
 - The layout of what's printed: `compare` has a line for each pair, and in the report each file has
-  just one row, under the right heading and with the right numbers.
+  just one row, under the right heading and with the right numbers. A report on text says that it is.
 - That files rank in the order that NOTES.md gives, and that the program finishes, and is fast.
 
 Indexes and arithmetic that aren't proved safe are checked as the program runs, and so is the limit
