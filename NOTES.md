@@ -1,7 +1,11 @@
 # Notes
 
 ## Open questions about the spec
-None.
+- May `digest -o FILE` replace a FILE that's one of the files to be digested? The ticket says that FILE
+  is replaced if it's there, but `akin digest -o heap/draft heap` would then destroy a draft, against
+  rule 7. So it's refused. The price is that a listing that's kept inside its own heap, as with
+  `akin digest -o heap.list .`, can be saved once but not renewed. Should a FILE that already holds a
+  listing be an exception, and if so, should it have a line in the new one?
 
 ## Rules that must always hold
 1. Identical files get identical digests of each kind, whatever they're called and however they're read.
@@ -12,7 +16,8 @@ None.
    order the digests come. So no run is ignored, however many files share it.
 6. No file goes missing, with or without `--text`: each one is in the report, or else an error says
    why not.
-7. My files are only read, and never changed, with or without `--text`.
+7. My files are only read, and never changed, with or without `--text`. The one file that's written is
+   the FILE of `digest -o`, and never if it's one of the files to be digested.
 8. One run of `digest` never makes a file look like a copy of itself, by listing it under two paths.
 9. A fragment never links families. It joins one only if it's similar enough as a whole.
 10. Whether one file that can be judged holds another depends on their pieces, and never on which has
@@ -21,6 +26,9 @@ None.
 12. Files with the same text get the same text digest, whatever their encoding and layout, and however
     the reads divide them, even inside a character.
 13. No verdict, family or fragment ever comes from a digest of text and a digest of bytes together.
+14. The FILE of `digest -o` holds either what it held before or the whole new listing, and never a part
+    of one.
+15. With `-o`, an exit code of 0 means that the listing was saved, and has a line for every file.
 
 ## Other rules
 - With `--text`, no file is refused for what it holds. Its text comes from these steps, in order.
@@ -66,4 +74,11 @@ None.
 - `digest` goes on after a file that it can't read. `group` and `compare` stop at the first bad line,
   and print no results. They pass over empty lines. A last line with no line ending is bad, since
   it may have been cut short.
+- With `-o`, FILE gets exactly the lines that would have been printed, once every file has been
+  digested. If there were errors and not one digest, FILE is left as it was, and the exit code is 1.
+  With no errors and no files, FILE is empty.
+- If the listing can't be saved, a message names FILE and says why, and the exit code is 3, even if some
+  file couldn't be read too. No folder is created.
+- A FILE that's one of the files to be digested, under any name or as standard input, can't be saved.
+  That's reported before any file is read. A new FILE may be inside the heap, and doesn't list itself.
 - `group` counts a repeated line once. One name with two different digests counts as two files.
