@@ -48,7 +48,18 @@ fn print_digests(paths: Paths, kind: Kind) -> u8 {
     every files.pass_on(outcome, _) returned _ { outcome is :digested(_) }
   }
 
-  var exit_code: u8 = 0, found = List<Found>()
+  var exit_code: u8 = 0
+  sources = find_sources(paths, edit exit_code)
+  io.with_stdout(print => add_lines(sources, kind, edit exit_code, print)) catch error {
+    return report_lost_output(error)
+  }
+
+  exit_code
+}
+
+// Returns each file that the paths lead to, once, and reports what can't be examined.
+fn find_sources(paths: Paths, edit exit_code: u8) -> List<Source> {
+  var found = List<Found>()
   for path in paths {
     expanded = files.expand(source_of(path), error => {
       exit_code = report_unread(error)
@@ -60,18 +71,17 @@ fn print_digests(paths: Paths, kind: Kind) -> u8 {
     found.append(expanded)
   }
 
-  sources = files.without_repeats(found, (alias, first) => {
+  files.without_repeats(found, (alias, first) => {
     Log.line("akin: {quoted(alias)}: passed over, as it's the same file as {quoted(first)}")
   })
+}
 
-  io.with_stdout(print => files.digest_each(sources, kind, outcome => match outcome {
-    :digested(entry) => print(entry.line())
+// Passes on the line for each source, or reports why it has none.
+fn add_lines<E>(sources: [Source], kind: Kind, edit exit_code: u8, add: fn([u8]) fails E) {
+  files.digest_each(sources, kind, outcome => match outcome {
+    :digested(entry) => add(entry.line())
     :failed(error) => exit_code = report_unread(error)
-  })) catch error {
-    return report_lost_output(error)
-  }
-
-  exit_code
+  })
 }
 
 fn print_comparisons(listings: Listings) -> u8 {
