@@ -6,8 +6,10 @@ import ./judge { Percent }
 import ./listing { Entry, Kind }
 import ./report
 
-// Files are only read, whatever the limits in package.stet allow.
-claim never uses files except [files.read]
+// Files are only read, but for a listing that's saved in one step, whatever the limits in
+// package.stet allow.
+claim never uses files except [files.read, io.save_with]
+claim never uses io.save_with except [save_digests]
 
 // Gives each file a short digest, and finds related files from the digests alone.
 type Command =
@@ -16,7 +18,8 @@ type Command =
   | group(listings: Listings, Grouping)  // sort digests into families, and find fragments
 
 data Digesting {
-  text: Bool,  // digest each file's text, whatever its encoding and layout
+  text: Bool,               // digest each file's text, whatever its encoding and layout
+  output: cli.FileOrDash?,  // save the listing in FILE, whole or not at all
 }
 
 data Grouping {
@@ -31,7 +34,7 @@ type Paths = List<cli.FileOrDash>
 type Listings = List<cli.FileOrDash>
 
 Command is cli.Cli
-Digesting is cli.Cli { text as "-t --text" }
+Digesting is cli.Cli { text as "-t --text", output as "-o --output FILE" }
 Grouping is cli.Cli { min_similarity as "-m --min-similarity PERCENT" }
 
 const some_files_unread: u8 = 1
@@ -52,6 +55,21 @@ fn print_digests(paths: Paths, kind: Kind) -> u8 {
   sources = find_sources(paths, edit exit_code)
   io.with_stdout(print => add_lines(sources, kind, edit exit_code, print)) catch error {
     return report_lost_output(error)
+  }
+
+  exit_code
+}
+
+// The listing waits in memory, so that a run that's stopped early leaves no unfinished file behind.
+fn save_digests(paths: Paths, kind: Kind, file: cli.File) -> u8 {
+  var exit_code: u8 = 0, lines = List<u8>()
+  sources = find_sources(paths, edit exit_code)
+  add_lines(sources, kind, edit exit_code, line => lines.extend(line))
+  if exit_code != 0 and lines.is_empty() { return exit_code }
+
+  // Unlike io.save, this refuses a device, which could be left with part of the listing.
+  io.save_with(file.path(), add => add(lines)) catch error {
+    return report_unsaved(file, "{error.reason}")
   }
 
   exit_code
@@ -138,10 +156,18 @@ fn report_lost_output(error: io.Error) -> u8 {
   io.report(output_lost, "akin: the output is incomplete: {error}")
 }
 
+fn report_unsaved(file: cli.File, reason: LogLine) -> u8 {
+  io.report(output_lost, "akin: can't save {quoted(file.text())}: {reason}")
+}
+
 fn main() -> u8 {
   command = cli.read<Command>("akin") catch error { return cli.report(error) }
   match command {
-    :digest(paths, digesting) => print_digests(paths, if digesting.text { :text } else { :bytes })
+    :digest(paths, digesting) => {
+      kind: Kind = if digesting.text { :text } else { :bytes }
+      file = digesting.output?.file() else return print_digests(paths, kind)
+      save_digests(paths, kind, file)
+    }
     :compare(listings) => print_comparisons(listings)
     :group(listings, grouping) => print_groups(listings, grouping.min_similarity)
   }

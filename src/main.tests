@@ -1,6 +1,6 @@
 // These tests run the real main on a simulated machine.
 import unix
-import server/scenarios { CommandResult, main_host, run_command, start_command }
+import server/scenarios { CommandResult, main_host, read_file, run_command, start_command }
 import ./samples { digest_of, edited, prose, repeated, utf16_bytes }
 
 fn with_files(contents: [(Str, [u8])], scene: fn()) {
@@ -590,5 +590,122 @@ test "a character is whole even if a read ends inside it" with scenarios {
   with_files([("a", contents)], () => {
     expected = text_line_for("a", text) + text_line_for("-", text)
     expect run_command("digest -t a -", input: contents) == CommandResult { stdout: expected }
+  })
+}
+
+// What `seq 1 400` prints.
+fn numbers() -> Text { List.filled_by(400, n => "{n + 1}\n").join("") }
+
+fn refusal_to_save(name: Str, reason: Str) -> CommandResult {
+  CommandResult { exit_code: 3, stderr: "akin: can't save \"{name}\": {reason}\n" }
+}
+
+test "a listing is saved, renewed despite an error, and kept if a folder is mistyped"
+    with scenarios {
+  heap: [(Str, [u8])] = [
+    ("heap/draft", numbers()),
+    ("heap/edited", numbers().replace("150", "150 edited").replace("300", "300 edited")),
+    ("heap/note", "hello\n"),
+  ]
+  of_bytes = """
+    Family 1
+         largest       1506  heap/edited
+             95%       1492  heap/draft
+
+    Too short to judge
+                          6  heap/note
+
+    """
+  of_text = """
+    Compared as text. Sizes count only the text.
+
+    Family 1
+         largest       1104  heap/edited
+             93%       1092  heap/draft
+
+    """
+  with_files(heap, () => {
+    expect run_command("digest -o heap.list heap") == CommandResult {}
+    expect run_command("group heap.list") == CommandResult { stdout: of_bytes }
+
+    expect run_command("digest --text --output heap.list heap/draft missing heap/edited")
+      == CommandResult { exit_code: 1, stderr: "akin: \"missing\": no such file or folder\n" }
+    expect run_command("group heap.list") == CommandResult { stdout: of_text }
+
+    expect run_command("digest -o heap.list haep")
+      == CommandResult { exit_code: 1, stderr: "akin: \"haep\": no such file or folder\n" }
+    expect run_command("compare heap.list")
+      == CommandResult { stdout: "93%\theap/draft\theap/edited\n" }
+  })
+}
+
+test "-o saves just what would be printed, with the same messages and exit code" with scenarios {
+  arguments = each("", "-t ") + each("heap", "heap ./heap", "- heap/z", "missing heap", "empty")
+  with_files([("heap/z", "one"), ("heap/new\nline", ""), ("list", "old\n".repeat(99))], () => {
+    main_host().edit_disk(disk => { disk.folders["empty"] = true })
+    printed = run_command("digest {arguments}", input: "two")
+    for file in ["list", "new"] {
+      expect run_command("digest -o {file} {arguments}", input: "two")
+        == CommandResult { ..printed, stdout: "" }
+      expect read_file(file) == printed.stdout
+    }
+  })
+}
+
+test "with errors and no digest, a listing is neither replaced nor created" with scenarios {
+  paths = each("missing", "empty missing", "locked", "locked/a", "heap")
+  with_files([("locked/a", "one"), ("heap/b", "two"), ("list", "old\n")], () => {
+    main_host().edit_disk(disk => {
+      disk.folders["empty"] = true
+      disk.denied = ["locked", "heap/b"]
+    })
+
+    printed = run_command("digest {paths}")
+    expect printed.exit_code == 1
+    expect run_command("digest -o {each("list", "new")} {paths}") == printed
+    expect read_file("list") == "old\n" and read_file("new") is none
+  })
+}
+
+test "a listing that can't be saved is named, and no folder is made for it" with scenarios {
+  (file, reason) = each(
+    ("nowhere/heap.list", "no such file or folder"),
+    ("locked/list", "access is denied"),
+    ("heap", "it's a folder"),
+  )
+  with_files([("note", "hello\n"), ("heap/a", "one"), ("locked/list", "old\n")], () => {
+    main_host().edit_disk(disk => { disk.denied = ["locked"] })
+    expect run_command("digest -o {file} note") == refusal_to_save(file, reason)
+    main_host().edit_disk(disk => {
+      expect disk.files.size == 3 and not disk.is_folder("nowhere")
+    })
+  })
+}
+
+test "a full disk leaves the old listing, and outranks a file that can't be read" with scenarios {
+  with_files([("a", "one"), ("list", "old\n")], () => {
+    room = each(0, 5)
+    main_host().edit_disk(disk => { disk.free_bytes = room })
+    expect run_command("digest -o list a") == refusal_to_save("list", "the disk is full")
+    expect run_command("digest -o list a missing").exit_code == 3
+    expect read_file("list") == "old\n"
+    main_host().edit_disk(disk => { expect disk.files.size == 2 })
+  })
+}
+
+test "-o - is standard output" with scenarios {
+  with_files([], () => {
+    expect run_command("digest -o - -", input: numbers()) == CommandResult {
+      stdout: "1492:16:68EtCSBcGDDTtLBp808WcHCWu/atTEyVuG5vKlfn49mgS5FeFDgEJIs8JMMVNn/9cusMkqh7YIeHeIK4N:68CvTMLB87WHkEyc5vKdn4Xx5FegV1MVNa+h7YIe7TN:TDB87W0V5NhOFes1MVNdhS7TN:TDB8oNhOFes1M1dh8TN  -\n",
+    }
+
+    expect read_file("-") is none
+  })
+}
+
+test "compare and group have no -o" with scenarios {
+  with_files([], () => {
+    expect run_command("{each("compare", "group")} {each("-o", "--output")} out").exit_code == 2
+    expect read_file("out") is none
   })
 }
