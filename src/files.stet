@@ -98,6 +98,21 @@ pub fn without_repeats(take files: List<Found>, on_alias: fn(Str, Str)) -> List<
   sources
 }
 
+// Whether there's a file at `path` that's to be digested. `found` is what the `named` sources were
+// expanded to, so it lacks standard input's file, and any in a folder that couldn't be listed.
+pub fn is_input(path: Path, named: [Source], found: [Found]) -> Bool {
+  stat = io.stat(path) else return false
+  if stat.kind is not :file { return false }
+  if found.any(file => file.identity == identity_of(stat)) { return true }
+
+  named.any(source => match source.path {
+    none => io.is_same_file(path, "/dev/stdin")
+
+    // A name that can't be followed leads to no file, and mustn't stop the rest from being saved.
+    some(folder) => io.is_within(path, folder) catch _ { false }
+  })
+}
+
 // Passes on one outcome for each source, in order.
 pub fn digest_each<E>(sources: [Source], kind: Kind, handle: fn(Outcome) fails E) {
   claim if succeeds { pass_on.calls.size == sources.size }

@@ -52,8 +52,8 @@ fn print_digests(paths: Paths, kind: Kind) -> u8 {
   }
 
   var exit_code: u8 = 0
-  sources = find_sources(paths, edit exit_code)
-  io.with_stdout(print => add_lines(sources, kind, edit exit_code, print)) catch error {
+  found = find_files(paths, edit exit_code)
+  io.with_stdout(print => add_lines(found, kind, edit exit_code, print)) catch error {
     return report_lost_output(error)
   }
 
@@ -63,8 +63,16 @@ fn print_digests(paths: Paths, kind: Kind) -> u8 {
 // The listing waits in memory, so that a run that's stopped early leaves no unfinished file behind.
 fn save_digests(paths: Paths, kind: Kind, file: cli.File) -> u8 {
   var exit_code: u8 = 0, lines = List<u8>()
-  sources = find_sources(paths, edit exit_code)
-  add_lines(sources, kind, edit exit_code, line => lines.extend(line))
+  found = find_files(paths, edit exit_code)
+  is_input = files.is_input(file.path(), paths.map(path => source_of(path)), found) catch error {
+    return report_unsaved(file, "{error.reason}")
+  }
+
+  if is_input {
+    return report_unsaved(file, "it's one of the files to be digested")
+  }
+
+  add_lines(found, kind, edit exit_code, line => lines.extend(line))
   if exit_code != 0 and lines.is_empty() { return exit_code }
 
   // Unlike io.save, this refuses a device, which could be left with part of the listing.
@@ -75,8 +83,8 @@ fn save_digests(paths: Paths, kind: Kind, file: cli.File) -> u8 {
   exit_code
 }
 
-// Returns each file that the paths lead to, once, and reports what can't be examined.
-fn find_sources(paths: Paths, edit exit_code: u8) -> List<Source> {
+// Returns each file that the paths lead to, and reports what can't be examined.
+fn find_files(paths: Paths, edit exit_code: u8) -> List<Found> {
   var found = List<Found>()
   for path in paths {
     expanded = files.expand(source_of(path), error => {
@@ -89,13 +97,15 @@ fn find_sources(paths: Paths, edit exit_code: u8) -> List<Source> {
     found.append(expanded)
   }
 
-  files.without_repeats(found, (alias, first) => {
-    Log.line("akin: {quoted(alias)}: passed over, as it's the same file as {quoted(first)}")
-  })
+  found
 }
 
-// Passes on the line for each source, or reports why it has none.
-fn add_lines<E>(sources: [Source], kind: Kind, edit exit_code: u8, add: fn([u8]) fails E) {
+// Passes on the line for each file, or reports why it has none.
+fn add_lines<E>(take found: List<Found>, kind: Kind, edit exit_code: u8, add: fn([u8]) fails E) {
+  sources = files.without_repeats(found, (alias, first) => {
+    Log.line("akin: {quoted(alias)}: passed over, as it's the same file as {quoted(first)}")
+  })
+
   files.digest_each(sources, kind, outcome => match outcome {
     :digested(entry) => add(entry.line())
     :failed(error) => exit_code = report_unread(error)

@@ -693,6 +693,47 @@ test "a full disk leaves the old listing, and outranks a file that can't be read
   })
 }
 
+test "-o never replaces a file that's to be digested" with scenarios {
+  file = each("heap/old/draft", "./heap/old/../old/draft")
+  paths = each("heap", ".", "heap/a heap/old/draft", "heap/a ./heap/old/")
+  with_files([("heap/a", "one"), ("heap/old/draft", "two")], () => {
+    expect run_command("digest {each("", "-t")} -o {file} {paths}")
+      == refusal_to_save(file, "it's one of the files to be digested")
+    expect read_file("heap/old/draft") == "two"
+  })
+}
+
+test "whichever call to the disk fails, -o doesn't replace a file in the heap" with scenarios {
+  with_files([("heap/a", "one"), ("heap/old/draft", "two")], () => {
+    for good_calls in 0..60 {
+      main_host().edit_disk(disk => { disk.failing_calls = [good_calls] })
+      expect run_command("digest -o heap/old/draft heap").exit_code == 3
+      expect read_file("heap/old/draft") == "two"
+    }
+
+    // The last run made too few calls to meet its failure, so each call has been tried.
+    main_host().edit_disk(disk => { expect not disk.failing_calls.is_empty() })
+  })
+}
+
+test "a listing can be created in its heap, but is then one of its files" with scenarios {
+  with_files([("heap/a", "one")], () => {
+    expect run_command("digest -o heap/list heap") == CommandResult {}
+    expect read_file("heap/list") == line_for("heap/a", "one")
+    expect run_command("digest -o heap/list heap")
+      == refusal_to_save("heap/list", "it's one of the files to be digested")
+    expect run_command("digest -o heap/list heap/a") == CommandResult {}
+  })
+}
+
+test "a path that can't be followed doesn't stop a listing from being renewed" with scenarios {
+  with_files([("a", "one"), ("locked/b", "two"), ("list", "old\n")], () => {
+    main_host().edit_disk(disk => { disk.denied = ["locked"] })
+    expect run_command("digest -o list {each("locked", "locked/b", "a/b")} a").exit_code == 1
+    expect read_file("list") == line_for("a", "one")
+  })
+}
+
 test "-o - is standard output" with scenarios {
   with_files([], () => {
     expect run_command("digest -o - -", input: numbers()) == CommandResult {

@@ -56,6 +56,15 @@ for first in $ways; do
   done
 done
 
+# -o doesn't replace a file that's to be digested, however either of them is named.
+for file in tree/sub/file folder_link/file file_link hard_link "$PWD/tree/sub/file"; do
+  for path in $ways -; do
+    expect_exit 3 "$PROGRAM" digest -o "$file" heap "$path" < tree/sub/file
+    expect_text err "\"$file\": it's one of the files to be digested"
+    cmp copy "$file"
+  done
+done
+
 # A name needn't be UTF-8.
 mkdir odd
 printf 'one' > "odd/$(printf 'a\377b')"
