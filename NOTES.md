@@ -79,6 +79,10 @@
   With no errors and no files, FILE is empty.
 - If the listing can't be saved, a message names FILE and says why, and the exit code is 3, even if some
   file couldn't be read too. No folder is created.
+- FILE is then as it was, with one exception. If the disk fails to sync the folder just after FILE has
+  been replaced, the exit code is 3 and FILE has the whole new listing, which a power cut may undo.
+- If FILE is a symbolic link, the file that it leads to is replaced. A file keeps its permissions. A
+  pipe or a device, other than /dev/null, can't be replaced in one step, and so can't be saved to.
 - A FILE that's one of the files to be digested, under any name or as standard input, can't be saved.
   That's reported before any file is read. A new FILE may be inside the heap, and doesn't list itself.
 - `group` counts a repeated line once. One name with two different digests counts as two files.

@@ -734,6 +734,66 @@ test "a path that can't be followed doesn't stop a listing from being renewed" w
   })
 }
 
+// A failed read rightly saves a listing of the rest, which is neither of those. So the disk's
+// errors have a test of their own, below.
+test "a kill or a power cut leaves the old listing or the new" with scenarios {
+  heap: List<(Str, [u8])> = [("heap/a", "one"), ("heap/b", "two")]
+  with_files(heap + each([], [("list", "6:16:F:F:F:F  note\n".bytes)]), () => {
+    scenarios.check_all_or_nothing("digest -o list heap", except: [:error])
+  })
+}
+
+test "two runs that save to one file leave one whole listing" with scenarios {
+  with_files([("a", "one"), ("b", "two"), ("list", "old\n")], () => {
+    scenarios.check_concurrent("digest -o list a b", "digest -t -o list b")
+  })
+}
+
+test "a run that's stopped while it digests leaves no trace" with scenarios {
+  with_files([("a", "one"), ("list", "old\n")], () => {
+    process = start_command("digest -o {each("list", "new")} a -")
+    expect process.wait_for_exit(1m) is none
+    process.signal(each(:int, :term, :kill))
+    expect process.wait_for_exit(1m) is some(code) and code > 128
+    expect read_file("list") == "old\n"
+    main_host().edit_disk(disk => { expect disk.files.size == 2 })
+  })
+}
+
+test "whichever call to the disk fails, the listing is whole and the exit code is true"
+    with scenarios {
+  (a, b) = (line_for("heap/a", "one"), line_for("heap/b", "two"))
+  with_files([("heap/a", "one"), ("heap/b", "two")], () => {
+    var failures = List<(Text, Int, Text?)>()
+    for good_calls in 0..60 {
+      main_host().edit_disk(disk => {
+        disk.write_file("list", "old\n")
+        disk.failing_calls = [good_calls]
+      })
+
+      result = run_command("digest -o list heap")
+      main_host().edit_disk(disk => { disk.failing_calls = [] })
+      if result.exit_code == 0 {
+        expect result == CommandResult {} and read_file("list") == a + b
+      } else {
+        blamed = result.stderr.split('"').get(1) else panic("an error names its file")
+        failures.push((blamed, result.exit_code, read_file("list")))
+      }
+    }
+
+    // The last call syncs the folder, when the new listing is already in its place.
+    expect failures.pop() == ("list", 3, a + b)
+    expected: [(Text, Int, Text?)] = [
+      ("heap", 1, "old\n"),
+      ("heap/.", 1, "old\n"),
+      ("heap/a", 1, b),
+      ("heap/b", 1, a),
+      ("list", 3, "old\n"),
+    ]
+    expect Set.of(failures) == Set.of(expected)
+  })
+}
+
 test "-o - is standard output" with scenarios {
   with_files([], () => {
     expect run_command("digest -o - -", input: numbers()) == CommandResult {

@@ -83,6 +83,37 @@ cut -d ' ' -f 3 out | diff expected -
 tail -n 1 out > last
 "$PROGRAM" digest many/18193 | diff last -
 
+# A listing of several batches is saved as it's printed. A link to it stays, and so does its mode.
+"$PROGRAM" digest many > expected
+mkdir saved
+echo old > saved/list
+chmod 600 saved/list
+ln -s saved/list list_link
+expect_exit 0 "$PROGRAM" digest -o list_link many
+diff expected saved/list
+diff /dev/null out
+test -L list_link
+test "$(stat -c %a saved/list)" = 600
+
+# A run is killed after two batches, once it has opened the pipe. It leaves no trace.
+"$PROGRAM" digest --text -o saved/list many heap/pipe &
+timeout 60 sh -c "exec 3> heap/pipe; kill -KILL $!"
+expect_exit 137 wait $!
+diff expected saved/list
+test "$(ls -A saved)" = list
+
+# Nor does a save whose write fails partway, here at a limit on a file's size.
+expect_exit 3 sh -c 'trap "" XFSZ; ulimit -f 16; exec "$PROGRAM" digest --text -o saved/list many'
+expect_text err "can't save \"saved/list\""
+diff expected saved/list
+test "$(ls -A saved)" = list
+
+# A pipe or a device can't be replaced in one step.
+for file in heap/pipe /dev/full; do
+  expect_exit 3 timeout 60 "$PROGRAM" digest -o "$file" copy
+  expect_text err "can't save \"$file\""
+done
+
 # Every command says so if its output is lost.
 "$PROGRAM" digest heap odd > listing
 for arguments in 'digest heap' 'digest --text heap' 'compare listing' 'group listing'; do
