@@ -11,6 +11,14 @@ import ./report
 claim never uses files except [files.read, io.save_with]
 claim never uses io.save_with except [save_digests]
 
+// Only the FILE of `digest -o` is ever written, and not if it was found to be an input.
+claim before io.save_with(path, _, _) {
+  last files.is_input(path, _, _) returned false
+    and any cli.read<Command>(_, _, _, _, _) returned command {
+      command is :digest(_, digesting) and digesting.output?.path() == path
+    }
+}
+
 // Gives each file a short digest, and finds related files from the digests alone.
 type Command =
   | digest(paths: Paths, Digesting)  // print a digest for each file, and each file below a folder
@@ -62,6 +70,24 @@ fn print_digests(paths: Paths, kind: Kind) -> u8 {
 
 // The listing waits in memory, so that a run that's stopped early leaves no unfinished file behind.
 fn save_digests(paths: Paths, kind: Kind, file: cli.File) -> u8 {
+  claim (result == 0) == (io.report never called)
+  claim never uses Stdout
+
+  // Success means that the listing was saved, and that every outcome was a digest.
+  claim if result == 0 { io.save_with returned _ }
+  claim if result == 0 {
+    every files.pass_on(outcome, _) returned _ { outcome is :digested(_) }
+  }
+
+  // It's saved once, when every outcome is in.
+  claim io.save_with.calls.size <= 1
+  claim before io.save_with(_, _, _) { files.digest_each returned _ }
+
+  // Errors alone never wipe a listing.
+  claim before io.save_with(_, _, _) {
+    io.report never called or any files.pass_on(outcome, _) returned _ { outcome is :digested(_) }
+  }
+
   var exit_code: u8 = 0, lines = List<u8>()
   found = find_files(paths, edit exit_code)
   is_input = files.is_input(file.path(), paths.map(path => source_of(path)), found) catch error {
@@ -85,6 +111,8 @@ fn save_digests(paths: Paths, kind: Kind, file: cli.File) -> u8 {
 
 // Returns each file that the paths lead to, and reports what can't be examined.
 fn find_files(paths: Paths, edit exit_code: u8) -> List<Found> {
+  claim exit_code == if io.report called { some_files_unread } else { old exit_code }
+
   var found = List<Found>()
   for path in paths {
     expanded = files.expand(source_of(path), error => {
