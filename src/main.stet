@@ -9,7 +9,8 @@ import ./report
 // Files are only read, but for a listing that's saved in one step, whatever the limits in
 // package.stet allow.
 claim never uses files except [files.read, io.save_with]
-claim never uses io.save_with except [save_digests]
+claim never uses io.save_with except [save]
+claim never uses save except [save_digests]
 
 // Only the FILE of `digest -o` is ever written, and not if it was found to be an input.
 claim before io.save_with(path, _, _) {
@@ -83,6 +84,13 @@ fn save_digests(paths: Paths, kind: Kind, file: cli.File) -> u8 {
   claim io.save_with.calls.size <= 1
   claim before io.save_with(_, _, _) { files.digest_each returned _ }
 
+  // What's saved has the line of every digest.
+  claim before save(_, saved) {
+    every files.pass_on(outcome, _) returned _ {
+      if outcome is :digested(entry) { saved.contains(entry.line()) }
+    }
+  }
+
   // Errors alone never wipe a listing.
   claim before io.save_with(_, _, _) {
     io.report never called or any files.pass_on(outcome, _) returned _ { outcome is :digested(_) }
@@ -101,13 +109,13 @@ fn save_digests(paths: Paths, kind: Kind, file: cli.File) -> u8 {
   add_lines(found, kind, edit exit_code, line => lines.extend(line))
   if exit_code != 0 and lines.is_empty() { return exit_code }
 
-  // Unlike io.save, this refuses a device, which could be left with part of the listing.
-  io.save_with(file.path(), add => add(lines)) catch error {
-    return report_unsaved(file, "{error.reason}")
-  }
+  save(file.path(), lines) catch error { return report_unsaved(file, "{error.reason}") }
 
   exit_code
 }
+
+// Unlike io.save, this refuses a device, which could be left with part of the listing.
+fn save(path: Path, lines: [u8]) { io.save_with(path, add => add(lines)) }
 
 // Returns each file that the paths lead to, and reports what can't be examined.
 fn find_files(paths: Paths, edit exit_code: u8) -> List<Found> {
