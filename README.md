@@ -2,7 +2,7 @@
 
 Sorts out a heap of files in which no two are quite alike. It gives each file a one-line digest, and
 from the digests alone it finds families of edited or truncated relatives, and likely fragments of
-other files. It only reads your files.
+other files. It only reads your files, and writes none but a listing that you ask it to save.
 
 `stet build -o akin` builds it. Put that on your PATH.
 
@@ -10,11 +10,13 @@ other files. It only reads your files.
 |-|-|
 | `akin digest PATH...` | A line for each file, and each file below a folder. `-` is standard input. |
 | `akin digest --text PATH...` | The same, of each file's text instead of its bytes. `-t` is short for it. |
+| `akin digest -o FILE PATH...` | Nothing, as the lines are saved in FILE, whole or not at all. Also `--output FILE`. |
 | `akin group [LISTING...]` | The families, the likely fragments, and the files that can't be judged |
 | `akin compare [LISTING...]` | A verdict on every pair: a percentage, `incomparable`, or `too short or repetitive` |
 
-A listing is what `digest` printed. With none, standard input is read. The exit code is 1 if some
-file couldn't be digested, 2 for a bad command line or listing, and 3 if output was lost.
+A listing is what `digest` printed or saved. With none, standard input is read. The exit code is 1 if
+some file couldn't be digested, 2 for a bad command line or listing, and 3 if output was lost or
+couldn't be saved.
 
 ## An example
 
@@ -50,6 +52,30 @@ be a padded stump of one of the others.
 
     Too repetitive to judge
                        3500  heap/filler
+
+## Saving a listing
+
+    akin digest -o heap.list heap
+    akin group heap.list
+
+Use `-o` and not `> heap.list`, which wipes the old listing at once, and leaves part of the new one if
+the run is stopped. `-o` creates or replaces FILE in one step, once every file has been digested. It
+works with `--text` too, and `-o -` is standard output.
+
+| What happened | FILE | Exit code |
+|-|-|-|
+| Every file was digested, or the folder is empty | The new listing | 0 |
+| Some files couldn't be read | The listing of the rest | 1 |
+| There were errors and not one digest, as with a mistyped folder | As it was | 1 |
+| It couldn't be saved, as with a missing folder or a full disk | As it was | 3 |
+| FILE is one of the files to be digested | As it was | 3 |
+
+- Keep the listing outside the heap. Inside, it's one of the heap's files, and so can't be renewed.
+- Any other file that you name as FILE is replaced, whatever it holds.
+- The listing waits in memory, so a million files took 400 MB in place of 190 MB. A missing folder or
+  a full disk is only noticed at the end.
+- A run that's killed during the save itself may leave a hidden file beside FILE, which the next save
+  removes. If the disk fails just after FILE is replaced, the exit code is 3 though FILE is new.
 
 ## Drafts that were saved in different ways
 
@@ -122,7 +148,7 @@ listed as a fragment of a copy that's padded differently.
 A common heading counts as likeness, so small files that are half licence notice can make one family.
 
 A listing has no closing line and no file identities, so you can cut and join listings with `grep`
-and `cat`. It follows that one that has lost whole lines still looks complete.
+and `cat`. It follows that one that has lost whole lines still looks complete, so save it with `-o`.
 
 On four cores, a plain `digest` reads over 600 MB a second on each, with a file to a core. `group` takes a
 second or two for 100,000 digests, and under 20 s and 3.3 GB for a million, if only relatives have
@@ -148,7 +174,17 @@ claims of Stet's own libraries as given.
   exits with 0 only if each of those is a digest, and exactly when it has reported no error.
 - A digest that's written reads back the same, and a line that's written is either refused or read
   as the same kind, digest and name. Parsing a line never panics.
-- Files are only read, and never changed.
+
+**Saving**
+- No file is changed but the FILE of `digest -o`. That's written at most once, when every file has its
+  outcome, and only by Stet's call that replaces a file in one step.
+- The listing that's handed to that call has the line of every digest, and nothing goes to standard
+  output.
+- With `-o`, the exit code is 0 only if the save succeeded and every outcome was a digest, and exactly
+  when no error was reported.
+- Nothing is saved if there were errors and not one digest.
+- FILE is only written after a check has found that it isn't one of the files to be digested. That
+  the check is right is only tested.
 
 **Comparing**
 - The entries that `compare` or `group` judges in one run are all of text or all of bytes, so no
@@ -184,6 +220,11 @@ claims of Stet's own libraries as given.
   giving each outcome its own file's name and place, and printing it.
   The tests use up to 8,193 files, give one inode number to files on two devices, and fail each call
   to the disk in turn.
+- That FILE gets exactly the lines that would be printed, and is never left with part of them. The
+  tests kill the run and cut the power at each file operation, fail each call to the disk in turn, fill
+  the disk, and run two saves at once.
+- Recognizing FILE among the files to be digested: by another path, through either kind of link, as
+  standard input, or in a folder that couldn't be listed.
 - Splitting a listing into lines, accepting every name that `digest` writes, and giving no results
   for a listing that has a malformed line, stops partway through one, or can't be read to its end.
   Other damage isn't noticed, such as the loss of whole lines.
@@ -193,4 +234,5 @@ claims of Stet's own libraries as given.
 - That files rank in the order that NOTES.md gives, and that the program finishes, and is fast.
 
 Indexes and arithmetic that aren't proved safe are checked as the program runs, and so is the limit
-in package.stet, which lets it read just standard input and the files that you name.
+in package.stet, which lets it read just standard input and the files that you name, and write just
+the FILE of `-o`.
