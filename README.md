@@ -178,8 +178,8 @@ claims of Stet's own libraries as given.
 **Saving**
 - No file is changed but the FILE of `digest -o`. That's written at most once, when every file has its
   outcome, and only by Stet's call that replaces a file in one step.
-- The listing that's handed to that call has the line of every digest, and nothing goes to standard
-  output.
+- The listing that's collected for it has the line of every digest, and nothing is printed. That FILE
+  then holds just those lines is only tested.
 - With `-o`, the exit code is 0 only if the save succeeded and every outcome was a digest, and exactly
   when no error was reported.
 - Nothing is saved if there were errors and not one digest.

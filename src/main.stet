@@ -73,6 +73,7 @@ fn print_digests(paths: Paths, kind: Kind) -> u8 {
 fn save_digests(paths: Paths, kind: Kind, file: cli.File) -> u8 {
   claim (result == 0) == (io.report never called)
   claim never uses Stdout
+  claim never uses Console
 
   // Success means that the listing was saved, and that every outcome was a digest.
   claim if result == 0 { io.save_with returned _ }
