@@ -164,49 +164,48 @@ claims of Stet's own libraries as given.
 **Digests**
 - A digest depends on a file's bytes alone, however the reads divide them, so identical files get
   identical digests of each kind. That supposes that the file doesn't change while it's read.
-- With `--text`, it's the digest of the text that the four steps in NOTES.md give, even if a read ends
-  inside a character. So files with the same text get the same digest. The proof shares its table of
-  Windows-1252 with the code, so that's only tested.
+- With `--text`, it's the digest of the text that the four steps in NOTES.md give, so files with the
+  same text get the same digest. The table of Windows-1252 characters is only tested.
 - Two drafts that differ only in the characters that are dropped, and in straight or curly quotes, have
   the same text, whether each is in UTF-8 or in either kind of UTF-16 with its byte-order mark.
 - A file gets a digest only if it was read to its end and no read failed.
-- Unless its output is lost, `digest` has as many outcomes as the files that it set out to read. It
-  exits with 0 only if each of those is a digest, and exactly when it has reported no error.
-- A digest that's written reads back the same, and a line that's written is either refused or read
-  as the same kind, digest and name. Parsing a line never panics.
+- `digest` exits with 0 exactly when it has reported no error, and then it has made as many digests as
+  it found files to read. Finding the files, and listing each one just once, are only tested.
+- A line that `digest` wrote is never misread: it's read back unchanged, or else refused. No line,
+  however damaged, makes the parser panic.
 
 **Saving**
-- No file is changed but the FILE of `digest -o`. That's written at most once, when every file has its
-  outcome, and only by Stet's call that replaces a file in one step.
-- The listing that's collected for it has the line of every digest, and nothing is printed. That FILE
-  then holds just those lines is only tested.
-- With `-o`, the exit code is 0 only if the save succeeded and every outcome was a digest, and exactly
-  when no error was reported.
+- Your files are only read, except for the FILE of `digest -o`. That's saved at most once, after every
+  file has been tried, by Stet's call that writes a hidden file and renames it to FILE.
+- The listing that's collected has a line for every digest, and nothing goes to standard output. That
+  FILE ends up with exactly those lines, and never a part of them, is only tested.
+- With `-o`, the exit code is 0 only if the save succeeded.
 - Nothing is saved if there were errors and not one digest.
-- FILE is only written after a check has found that it isn't one of the files to be digested. That
-  the check is right is only tested.
+- Before FILE is saved, it's always checked for being one of the files to be digested. That the check
+  recognizes it is only tested.
 
-**Comparing**
-- The entries that `compare` or `group` judges in one run are all of text or all of bytes, so no
-  verdict, family or fragment comes from both.
+**Comparing and grouping**
+
+These rules are about digests, and how well those show likeness is only tested. Real relatives can be
+missed, a "fragment" can have data of its own, and a repetitive file can pass for one that can be
+judged. Reading the listing, and printing each result in the right place, are only tested too.
+
+- No verdict, family or fragment comes from a digest of text and a digest of bytes together.
 - Similarity is the share of the longer signature that needs no edit, by the textbook edit distance.
-  It's 100% exactly when the two signatures are equal.
+  It's 100% exactly when the two signatures are equal, though the files may still differ.
 - Two digests get the same verdict and the same similarity in either order.
 - They're incomparable exactly when they have no piece size in common. Otherwise they get a
-  percentage exactly when neither is too short or repetitive, by the rule in NOTES.md.
-
-**Grouping**
-- Every entry that `group` has read is either kept for grouping or set apart, and it's set apart
-  exactly when that rule calls it too short or repetitive. Families and fragments come only from
-  those kept.
-- The families are those that trying every pair gives. Relatives are always together, and other files
-  are only together if a chain of relatives connects them.
-- The fragments are those that trying every pair gives, each with the closest of the 16
-  highest-ranking files that hold it. The share that's found comes from the textbook table too.
-- Whether one file that's kept holds another depends on their pieces, and never on how many bytes they
-  have.
-- No entry is a fragment of itself, and no two are each a fragment of the other.
-- The report names every file, and is the same however the digests are ordered or repeated.
+  percentage, unless one is too short or repetitive by the rule in NOTES.md.
+- `group` sets apart just the digests that this rule calls too short or repetitive. They're in no
+  family, and are neither fragments nor the sources of any.
+- Of the rest, two are linked if they share a run of five characters and are at least 50% similar, or
+  what `--min-similarity` says. Two are in one family exactly when a chain of links connects them.
+- The fragments are those that trying every pair by the rule in NOTES.md would give. Each is shown
+  with its closest source, or if it has over 16, the closest of the first 16 in NOTES.md's ranking.
+- Among digests that can be judged, being a fragment depends on the pieces, and not on the files' sizes.
+- No digest is a fragment of itself, and no two are each a fragment of the other.
+- The report names the file of every digest that was read, and is the same however the digests are
+  ordered or repeated.
 
 ## What's only tested
 
@@ -217,9 +216,9 @@ claims of Stet's own libraries as given.
   The built program agrees with Python's codecs on every character and on 600 files of noise, and
   links 120 drafts that are each saved in five ways. Its memory was only measured by hand.
 - Finding the files in a folder, passing over just those that were already reached by another path,
-  giving each outcome its own file's name and place, and printing it.
+  giving each digest or error its own file's name and place, and printing it.
   The tests use up to 8,193 files, give one inode number to files on two devices, and fail each call
-  to the disk in turn.
+  to the disk in turn. A file that's both named and given as `-` is listed twice (see REVIEWS.md).
 - That FILE gets exactly the lines that would be printed, and is never left with part of them. The
   tests kill the run and cut the power at each file operation, fail each call to the disk in turn, fill
   the disk, and run two saves at once.
@@ -229,8 +228,9 @@ claims of Stet's own libraries as given.
   for a listing that has a malformed line, stops partway through one, or can't be read to its end.
   Other damage isn't noticed, such as the loss of whole lines.
 - That listings of one kind are accepted, and which line is blamed when the kinds are mixed.
-- The layout of what's printed: `compare` has a line for each pair, and in the report each file has
-  just one row, under the right heading and with the right numbers. A report on text says that it is.
+- The layout of what's printed: `compare` has a line for each pair, with that pair's verdict. In the
+  report each file has just one row, under the right heading and with the right numbers. A report on
+  text says that it is.
 - That files rank in the order that NOTES.md gives, and that the program finishes, and is fast.
 
 Indexes and arithmetic that aren't proved safe are checked as the program runs, and so is the limit
