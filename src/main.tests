@@ -397,6 +397,37 @@ test "a file with more bytes has to meet every other condition on a fragment" wi
   ])
 }
 
+// The stump is the first 16,896 bytes of the draft, and then 1 KB of UNREADABLESECTOR.
+test "a whole draft is no fragment of a stump that ends in filler" with scenarios {
+  listing: [Str] = [
+    "18893:128:TDB8oNhOFes1M1dh8TNN5QRD/+i/23UbtSrty+hRnnCmV2SYgaWTAcCROf8VojYdd1LE9HnrPE1fdxcGCdonmQDPI0caM+97EP8kH4yCBh+PyQvfXjNNZMY2Ld45fdxRJ5lS1NTMISHvS:VPQ4dx6Ylis3UMn6SYbXOf8Ve1J9Hnh1f5GronoV2uKEWbhZfXjNNZ2KfdxRJ5lSEMx1:VEeM3kM1obDfFJA2Ts24WbpjNf2KHJ5lS4:VEeM3kMO0A2Dax/C  draft",
+    "17920:128:TDB8oNhOFes1M1dh8TNN5QRD/+i/23UbtSrty+hRnnCmV2SYgaWTAcCROf8VojYdd1LE9HnrPE1fdxcGCdonmQDPI0caM+97EP8kH4yCBh+PyQvfXjNNZMY2Ld45CooooooooooooooooooooooooooooooooooooooooooooooooooooooooooooooZ:VPQ4dx6Ylis3UMn6SYbXOf8Ve1J9Hnh1f5GronoV2uKEWbhZfXjNNZ2Kx:VEeM3kM1obDfFJA2Ts24WbpjNf2Kx:VEeM3kMO0A2DaxX  stump",
+  ]
+  expect_report(listing, [
+    "Family 1",
+    "     largest      18893  draft",
+    "         65%      17920  stump",
+  ])
+}
+
+test "a source's repeats aren't counted among its pieces" with scenarios {
+  listing: [Str] = [
+    "736:16:ABCDEFGHIJKLMNOPQRSTUVWXYZabcdefghyzyzyzyzyzyz:ACEGIKMOQSUWYacegyyyyyy:AEIMQUYcgyyy:AIQYgy  source",
+    "496:16:ABCDEFGHIJKLMNOPQRSTUVWXYZabcde:ACEGIKMOQSUWYace:AEIMQUYc:AIQY  thirty-one",
+    "480:16:ABCDEFGHIJKLMNOPQRSTUVWXYZabcd:ACEGIKMOQSUWYac:AEIMQUYc:AIQY  thirty",
+  ]
+  expect_report(listing, [
+    "Family 1",
+    "     largest        736  source",
+    "         67%        496  thirty-one",
+    "         65%        480  thirty",
+    "",
+    "Likely fragments",
+    "     100% of        480  thirty",
+    "       is in        736  source",
+  ])
+}
+
 // The text digests of `seq 1 3000`, of an edited copy, and of a short story.
 const draft_text = "text:10893:64:Cq17y3mjt9PM98KNn738rvD9yuTCkn5sFGPjhZgH5SoHsiLaCJ2aGTx/Qc9if5fXYsVbeH8GufbeevfY2697OGFg1kKGKMpnq5Xy5om0gQ8bD3NVTJMsDLt6sxaP3NatK68/7IyG2vS+qSAtrd/CkEdRqTaoIOZrG3gGBcB+1Bxd4eVomkhlZ1dwkPtboIu:CP7y/v9P9EhAD5nG9ZgHuJspcx/2W9hbeHXfievf1Gt1kxKpnqfof1D3n1YH08MhkvS+qq4qGdeYvDIwBxdeVomKZxwCt9u:0j86u94uJspc72W9A9ievfekxgPRBnIH08MwvvqNvDKJCmeQt9u:J86ukSOdAUevfExxBnF0YwvvqhmeQt/"
 const edited_text = "text:11073:64:Cqvg7y3m2xkt9PM9UKNn7w8rvD9yFqCknosFGPChZgH5joHs+LeCJ2aGkx/Qc9ifCYsVbeH8VfufbeYvfa2697OGFg4KGKjpnq5Xcom0gQ8bsPNVTJMsDt/t6sPaP3NatK6o7IyG2vS+aSAtrd/CK/EdRqTLoIOZrG3NBcB+1Bqd4eVxmkhlIdwkLtboIu:CXg7y/259PBEh6D52GXZgHfJshjx/2WMbeHeafiYvfPGt4xVpnqmof1xn1Yp03MPkvS+aq4qKHde3vDQwBqdeVxmK/wMt9u:Y2Z6EXX4fJshj72WSeRiYvfzxXPRhnIp03MDvva+vDmAumkPt9u:NZ6ttBKVhYvfzxahn90yDvvajmkPt/"
