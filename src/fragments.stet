@@ -9,6 +9,7 @@ import ./digest { Digest, max_pieces }
 import ./index { FileId, Posting, Span }
 import ./judge { Percent, compared_with, share_by_edits }
 import ./listing { Entry }
+import ./runs { repeats_in }
 
 const min_share_found = 75
 
@@ -50,8 +51,9 @@ spec fn found_in(files: [Entry], part: Int, whole: Int) -> Fragment? {
 }
 
 spec fn could_hold(large: Digest, small: Digest) -> Bool {
+  source = compared_with(large, small)
   have_run_in_common(small, large)
-    and 4 * compared_with(small, large).size <= 3 * compared_with(large, small).size
+    and 4 * compared_with(small, large).size <= 3 * (source.size - repeats_in(source))
 }
 
 // Whether one file holds another, and how much of it, depends on their pieces alone. Their bytes,

@@ -1,4 +1,4 @@
-import ./samples { HeapKind, HeapSize, digest_of, edited, heap_of, prose }
+import ./samples { HeapKind, HeapSize, digest_of, edited, heap_of, prose, repeated }
 
 fn described(take entries: List<Entry>) -> List<Text> {
   catalog = Catalog.new(entries)
@@ -30,6 +30,31 @@ test "padding neither hides a fragment nor makes one" {
   padding = List.filled(each(12_000, 13_999, 14_000, 14_001, 200_000), u8(each(0, 255)))
   expect fragments_among([("whole", whole), ("part", whole[..6000] + padding)]) == ["part in whole"]
   expect fragments_among([("whole", whole), ("padded", whole + padding)]).is_empty()
+}
+
+// Some of these fillers make a new piece every few bytes, so the stump has more pieces than the
+// draft.
+test "whatever filler repeats at the end of a stump, the whole draft isn't its fragment" {
+  draft = prose(1, each(5000, 9000))
+  filler_size = each(256, 512, 1024)
+  for seed in 0..100 {
+    stump = draft[..draft.size * 9 / 10] + repeated(prose(seed, 4 + seed % 29), filler_size)
+    expect not fragments_among([("draft", draft), ("stump", stump)]).has("draft in stump")
+  }
+}
+
+type FillerPieces = Int where 1 <= it <= 8
+type FillerSize = Int where 0 <= it <= 60
+
+test "nor is it if the filler's pieces repeat anywhere in the copy" (
+  period: FillerPieces,
+  size: FillerSize,
+) {
+  (text, at) = (samples.written_signature(68), each(0, 30, 60))
+  filler = text[60..60 + period].repeat(size).first_bytes(size)
+  draft = Entry.parse("900:16:{text[..60]}:::  draft")
+  damaged = Entry.parse("900:16:{text[..at]}{filler}{text[at..60]}:::  damaged")
+  expect described([draft, damaged]).is_empty()
 }
 
 test "a file that only quotes another isn't a fragment of it" {
@@ -68,6 +93,16 @@ test "the closest of the sixteen highest-ranking files that hold a fragment is n
   expect described(entries) == [if rivals == 15 { "part in source" } else { "part in draft0" }]
 }
 
+// A repeat is a run of five that came earlier.
+fn plain_repeats(pieces: [u8]) -> Int {
+  var repeats = 0
+  for at in 1..pieces.size - 4 {
+    if pieces[..at + 4].contains(pieces[at..at + 5]) { repeats += 1 }
+  }
+
+  repeats
+}
+
 // The plain version tries every pair, and has no index.
 fn plain_fragments(entries: [Entry]) -> List<Fragment> {
   var found = List<Fragment>()
@@ -75,8 +110,9 @@ fn plain_fragments(entries: [Entry]) -> List<Fragment> {
     var holders = List<Fragment>()
     for j, whole in entries {
       pieces = part.digest.signatures.get(whole.digest.level - part.digest.level) else continue
-      if 4 * pieces.size > 3 * whole.digest.signatures[0].size { continue }
       if not samples.have_run_in_common(part.digest, whole.digest) { continue }
+      source = whole.digest.signatures[0].map(symbol => u8(symbol))
+      if 4 * pieces.size > 3 * (source.size - plain_repeats(source)) { continue }
       if judge.share_found(part.digest, whole.digest) is some(share) and share >= 75 {
         holders.push(Fragment { part: u32(i), whole: u32(j), share_found: share })
       }

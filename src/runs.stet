@@ -34,6 +34,19 @@ pub spec fn run_at(signature: [Symbol], at: Int) -> Run {
   u32((((digits[0] * 64 + digits[1]) * 64 + digits[2]) * 64 + digits[3]) * 64 + digits[4])
 }
 
+// A repeat is a run that came earlier in the signature.
+pub spec fn repeats_in(signature: [Symbol]) -> Int {
+  opaque
+
+  claim 0 <= result <= run_count(signature)
+
+  range_list(0, run_count(signature)).count(at => is_repeat(signature, at))
+}
+
+spec fn is_repeat(signature: [Symbol], at: Int) -> Bool {
+  any earlier in 0..at { run_at(signature, earlier) == run_at(signature, at) }
+}
+
 pub spec fn has_run(signature: [Symbol], run: Run) -> Bool {
   any at in 0..run_count(signature) { run_at(signature, at) == run }
 }
