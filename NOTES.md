@@ -57,8 +57,10 @@
 - `compare` says "incomparable" in preference to "too short or repetitive". It doesn't ask for a
   shared run, so it can give 50% or more to a pair that `group` doesn't link.
 - Percentages are rounded down.
-- A fragment has at most 3/4 as many pieces as its source, and a run in common with it.
-  Leaving out its two end pieces, it needs 12 that aren't repetitive, and 75% of them have to be found.
+- A fragment has at most 3/4 as many pieces as its source, and a run in common with it. The source's
+  count is its pieces less its repeats, where a repeat is a run of five characters that came earlier in
+  that signature. Leaving out its two end pieces, a fragment needs 12 that aren't repetitive, and 75% of
+  them have to be found.
 - A fragment is listed once, with the closest match among the 16 highest-ranking files that hold it.
   It also keeps its own row, in a family or in none.
 - Files rank by piece size, then number of pieces, then bytes, then name. The report is in that order,

@@ -133,8 +133,10 @@ others doubles it. `seq 1 150 | akin digest -` prints:
 - **A family** is connected by pairs that share a run of five characters and are at least 50%
   similar. `akin group --min-similarity 30` allows heavier edits. An index of the runs finds the pairs.
 - **A fragment** is found in one stretch of another file, and has at most three quarters as many pieces.
-  So a truncated draft is found however far it's padded, but a whole copy that's padded at its end is no
-  fragment of its original. Below about a quarter of the other file's text, a fragment may be missed.
+  The other file's count is its pieces less its repeats, which are runs of five characters that came
+  earlier in its signature. So a truncated draft is found however far it's padded, but a whole draft is
+  no fragment of a copy that only has padding or repeated filler added. Below about a quarter of the
+  other file's text, a fragment may be missed.
 
 100% doesn't mean identical, as a changed piece keeps its character one time in 64. So check with
 `cmp` before you delete anything, and if two names came from separate runs of `digest`, check that
@@ -142,8 +144,12 @@ they aren't one file. Someone who wants to can also forge or hide a likeness.
 
 Percentages count pieces and not bytes. Any amount of padding is one piece, and so is some other
 filler, until it's about three quarters of a file. Then the file is too repetitive to judge.
-The edges of padding can add a few more pieces, so now and then a whole text of a few hundred bytes is
-listed as a fragment of a copy that's padded differently.
+The edges of padding or filler add a few more pieces, so now and then a whole text of a few hundred
+bytes is listed as a fragment of a copy that's padded differently.
+
+Filler that doesn't repeat, such as random bytes or numbered markers, counts as text. So a whole draft
+can be listed as a fragment of a damaged copy that has a lot of it. Filler can also hide a stump, whose
+own repeats still count as pieces, so that it's in no family and is no fragment.
 
 A common heading counts as likeness, so small files that are half licence notice can make one family.
 

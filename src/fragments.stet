@@ -1,6 +1,7 @@
 // A file is likely a fragment of another if they share a run, it has at most three quarters as many
 // pieces, and at least three quarters of it is found in one stretch there. Padding may give it more
-// bytes than the other has.
+// bytes than the other has. The other's repeats aren't counted, or filler could make a damaged copy
+// the source of the whole draft.
 part proofs/fragments
 
 import parallel
@@ -9,7 +10,7 @@ import ./digest { Digest, max_pieces }
 import ./index { FileId, Posting, Span }
 import ./judge { Percent, compared_with, share_by_edits }
 import ./listing { Entry }
-import ./runs { repeats_in }
+import ./runs { count_repeats, repeats_in }
 
 const min_share_found = 75
 
@@ -88,14 +89,52 @@ pub fn find(catalog: Catalog) -> List<Fragment> {
     every b in result { not (a.whole == b.part and b.whole == a.part) }
   }
 
+  lengths = Lengths.new(catalog.judged, catalog.index.postings)
   parallel
-    .filled_by(catalog.judged.size, file => as_fragment(catalog, u32(file)))
+    .filled_by(catalog.judged.size, file => as_fragment(catalog, lengths, u32(file)))
     .filter_map(found => found)
 }
 
-fn as_fragment(catalog: Catalog, part: FileId) -> Fragment? {
+// Each file's pieces less its repeats. The index goes by all the pieces, so it also offers files
+// that are too short. For each posting, `stretch` counts those in a row that begin with it and are
+// no longer, so that a search can pass over them in one step.
+type Lengths { of_file: List<Int>, stretch: List<u32> }
+
+fn Lengths.new(files: [Entry], postings: [Posting]) -> Lengths {
+  claim result.fit(files, postings)
+
+  of_file = parallel.map(files, entry => {
+    entry.digest.signatures[0].size - count_repeats(entry.digest.signatures[0])
+  })
+
+  var stretch = List.filled(postings.size, u32(1))
+  for start in reverse 0..postings.size {
+    invariant stretch.size == postings.size
+    invariant every at in start..postings.size {
+      is_stretch(files, of_file, postings, at, at + stretch[at])
+    }
+
+    first = postings[start]
+    var end = start + 1
+    while postings.get(end) is some(next)
+        and next.run == first.run
+        and of_file[next.file] <= of_file[first.file]
+        and files[next.file].digest.level == files[first.file].digest.level {
+      invariant is_stretch(files, of_file, postings, start, end)
+
+      end += stretch[end]
+    }
+
+    stretch[start] = u32(end - start)
+  }
+
+  Lengths { of_file, stretch }
+}
+
+fn as_fragment(catalog: Catalog, lengths: Lengths, part: FileId) -> Fragment? {
   require part < catalog.judged.size
   spec files = catalog.judged
+  proved require lengths.fit(files, catalog.index.postings)
   claim result == closest(first_holders(files, part, files.size))
   claim if result is some(found) { found.part == part and found.whole < part }
 
@@ -108,7 +147,9 @@ fn as_fragment(catalog: Catalog, part: FileId) -> Fragment? {
       are_settled(files, part, rivals, postings, spans[i].start, spans[i].end)
     }
 
-    for at in span.start..span.end {
+    var at: Int = span.start
+    while at < span.end {
+      invariant at >= span.start
       invariant are_holders(files, part, rivals) and fits_tried(files, part, rivals, tried)
       invariant every i in 0..done {
         are_settled(files, part, rivals, postings, spans[i].start, spans[i].end)
@@ -124,9 +165,16 @@ fn as_fragment(catalog: Catalog, part: FileId) -> Fragment? {
         break
       }
 
+      if lengths.of_file[whole] < length_needed(catalog, part, whole) {
+        at += lengths.stretch[at]
+        continue
+      }
+
       if tried.add(whole) and look_in(catalog, part, whole) is some(found) {
         admit(edit rivals, found)
       }
+
+      at += 1
     }
   }
 
@@ -142,7 +190,8 @@ fn possible_holders(catalog: Catalog, part: FileId) -> List<Span> {
   spec postings = catalog.index.postings
   claim every span in result {
     index.has_one_run(postings, span) and every at in span.start..span.end {
-      postings[at].file < part and could_hold(files[postings[at].file].digest, files[part].digest)
+      postings[at].file < part
+        and have_run_in_common(files[part].digest, files[postings[at].file].digest)
     }
   }
 
@@ -155,6 +204,11 @@ fn possible_holders(catalog: Catalog, part: FileId) -> List<Span> {
 
 fn counts_of_a_whole(pieces: Size) -> PieceCounts {
   PieceCounts { fewest: (4 * pieces).ceil_div(3), most: max_pieces }
+}
+
+fn length_needed(catalog: Catalog, part: FileId, whole: FileId) -> Int {
+  (small, large) = (catalog.judged[part].digest, catalog.judged[whole].digest)
+  counts_of_a_whole(small.signatures[large.level - small.level].size).fewest
 }
 
 fn look_in(catalog: Catalog, part: FileId, whole: FileId) -> Fragment? {

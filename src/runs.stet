@@ -34,6 +34,24 @@ pub spec fn run_at(signature: [Symbol], at: Int) -> Run {
   u32((((digits[0] * 64 + digits[1]) * 64 + digits[2]) * 64 + digits[3]) * 64 + digits[4])
 }
 
+pub fn count_repeats(signature: Signature) -> Size {
+  claim result == repeats_in(signature)
+
+  var seen = Set<Run>(), repeats = 0
+  seen.reserve(signature.size)
+  for at, run in runs_of(signature) {
+    invariant every each: Run {
+      seen.has(each) == any earlier in 0..at { run_at(signature, earlier) == each }
+    }
+
+    invariant repeats == range_list(0, at).count(each => is_repeat(signature, each))
+
+    if not seen.add(run) { repeats += 1 }
+  }
+
+  repeats
+}
+
 // A repeat is a run that came earlier in the signature.
 pub spec fn repeats_in(signature: [Symbol]) -> Int {
   opaque

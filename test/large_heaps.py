@@ -67,6 +67,14 @@ expect_sections(
     [("Family 1", COUNT // 2), ("Family 2", COUNT // 2), ("Likely fragments", COUNT)],
 )
 
+# Filler gives each damaged copy a third more pieces than the whole ones, but it can't hold them.
+original = symbols(140)
+expect_sections(
+    "one family, half of it with filler",
+    (line(n, edited(original) if n % 2 else edited(original[:125]) + "o" * 63) for n in range(COUNT)),
+    [("Family 1", COUNT)],
+)
+
 expect_sections(
     "files that can't be judged",
     (line(n, "AB" * 75) if n % 2 else line(n, symbols(5), 100) for n in range(COUNT)),

@@ -1,5 +1,34 @@
 part of fragments
 
+spec fn Lengths.fit(self, files: [Entry], postings: [Posting]) -> Bool {
+  @of_file.size == files.size
+    and @stretch.size == postings.size
+    and (every file, entry in files {
+      @of_file[file] == entry.digest.signatures[0].size - repeats_in(entry.digest.signatures[0])
+    })
+    and every at in 0..postings.size {
+      is_stretch(files, @of_file, postings, at, at + @stretch[at])
+    }
+}
+
+spec fn is_stretch(
+  files: [Entry],
+  lengths: [Int],
+  postings: [Posting],
+  start: Int,
+  end: Int,
+) -> Bool {
+  0 <= start < end <= postings.size and every at in start + 1..end {
+    is_no_longer(files, lengths, postings[at].file, postings[start].file)
+  }
+}
+
+spec fn is_no_longer(files: [Entry], lengths: [Int], a: FileId, b: FileId) -> Bool {
+  max(a, b) < min(files.size, lengths.size)
+    and lengths[a] <= lengths[b]
+    and files[a].digest.level == files[b].digest.level
+}
+
 spec fn is_shortlist(rivals: [Fragment]) -> Bool {
   rivals.size <= 16 and every j in 0..rivals.size {
     every i in 0..j { rivals[i].whole < rivals[j].whole }
