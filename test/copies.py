@@ -1,0 +1,59 @@
+#!/usr/bin/env python3
+"""Groups heaps of a few different files, each with a great many exact copies."""
+import os
+import random
+import subprocess
+import time
+
+PROGRAM = os.environ["PROGRAM"]
+
+rng = random.Random(1)
+
+
+def run(*arguments, input):
+    # Each of these takes about a second. Comparing the copies pair by pair would take minutes.
+    return subprocess.run(
+        [PROGRAM, *arguments], input=input, stdout=subprocess.PIPE, check=True, timeout=30, text=True
+    ).stdout
+
+
+def sections(title, files, *options):
+    """Takes each file's text and number of copies. Returns the report's headings and numbers of rows."""
+    digests = [(run("digest", "-", input=text).split()[0], copies) for text, copies in files]
+    listing = "".join(
+        f"{digest}  {copy}.{n}\n" for n, (digest, copies) in enumerate(digests) for copy in range(copies)
+    )
+    start = time.monotonic()
+    report = run("group", *options, input=listing)
+    print(f"{title}: {time.monotonic() - start:.1f} s")
+    return [(rows[0], len(rows) - 1) for rows in map(str.splitlines, report.split("\n\n"))]
+
+
+def seq(first, last):
+    return "".join(f"{n}\n" for n in range(first, last + 1))
+
+
+def word():
+    return "".join(rng.choices("etaoinshrdlucmfw", k=rng.randint(2, 9)))
+
+
+def versions(words, count):
+    """Each is one word from the last."""
+    words = list(words)
+    for _ in range(count):
+        words[rng.randrange(len(words))] = word()
+        yield " ".join(words)
+
+
+base = seq(10001, 11000)
+pair = [(base, 20_000), (seq(10001, 10500) + seq(50001, 50200), 20_000)]
+assert sections("a draft and a revision", pair) == [("Family 1", 40_000)]
+assert sections("the same, apart", pair, "-m", "100") == [("Family 1", 20_000), ("Family 2", 20_000)]
+
+revisions = [seq(10001, 10650) + seq(50001, 50350), seq(70001, 70350) + seq(10351, 11000)]
+fork = [(base, 1)] + [(text, 20_000) for text in revisions]
+assert sections("two revisions", fork) == [("Family 1", 40_001)]
+
+draft = [word() for _ in range(750)]
+history = [(text, 200) for text in versions(draft, 400)]
+assert sections("400 versions", history) == [("Family 1", 80_000)]
