@@ -1,3 +1,5 @@
+import ./samples { HeapKind, HeapSize, heap_of }
+
 fn catalog_of(lines: [Str]) -> Catalog { Catalog.new(lines.map(line => Entry.parse(line))) }
 
 test "files are ranked, repeats are dropped and doubtful files are set apart" {
@@ -36,4 +38,11 @@ test "a candidate outranks the file, and shares a run at the same piece size" {
   expect candidate_names(catalog, 5, PieceCounts { fewest: 12, most: 13 }) == ["fine", "coarse"]
   expect candidate_names(catalog, 5, PieceCounts { fewest: 13, most: 192 }) == ["coarse"]
   expect candidate_names(catalog, 5, PieceCounts { fewest: 0, most: 12 }) == ["fine"]
+}
+
+test "copies give a search no more candidates" (kind: HeapKind, seed: Int, size: HeapSize) {
+  entries = heap_of(kind, seed, size)
+  copies = entries.map(entry => Entry { ..entry, name: "copy of {entry.name}" })
+  expect Catalog.new(entries + copies).index.postings.size
+    == Catalog.new(entries).index.postings.size
 }

@@ -93,6 +93,17 @@ test "the closest of the sixteen highest-ranking files that hold a fragment is n
   expect described(entries) == [if rivals == 15 { "part in source" } else { "part in draft0" }]
 }
 
+test "each copy takes one of the sixteen places, and each copy of a fragment is listed" {
+  (ahead, behind) = (each(15, 16), each(0, 20))
+  draft = "16:ABCDEFGHIJKLMxOPQRST:::"
+  var entries = List.filled_by(ahead, n => Entry.parse("500:{draft}  draft{n}"))
+  entries.append(List.filled_by(behind, n => Entry.parse("350:{draft}  unpadded{n}")))
+  entries.push(Entry.parse("400:16:ABCDEFGHIJKLMNOPQRST:::  source"))
+  entries.append(["a", "b"].map(name => Entry.parse("300:16:0CDEFGHIJKLMNO0:::  {name}")))
+  named = if ahead == 15 { "source" } else { "draft0" }
+  expect described(entries) == ["a in {named}", "b in {named}"]
+}
+
 // A repeat is a run of five that came earlier.
 fn plain_repeats(pieces: [u8]) -> Int {
   var repeats = 0

@@ -145,12 +145,24 @@ pub fn real_heap(seed: Int, size: HeapSize) -> List<Entry> {
   List.filled_by(size, file => Entry { name: "file{file}", digest: digest_of(files[file]) })
 }
 
-pub type HeapKind = tangled | real
+// Returns a tangled heap with a copy for each of its files, most of them of the first two. The
+// copies are padded to much the same size, so those of different files rank among each other.
+pub fn copied_heap(seed: Int, size: HeapSize) -> List<Entry> {
+  var rng = random.new(seed)
+  originals = tangled_heap(seed, size)
+  originals + List.filled_by(size, n => {
+    digest = originals[rng.below(if rng.chance(0.6) { min(2, size) } else { size })].digest
+    Entry { name: "file{size + n}", digest: Digest { ..digest, size: 1000 + rng.below(3) } }
+  })
+}
+
+pub type HeapKind = tangled | real | copied
 
 pub fn heap_of(kind: HeapKind, seed: Int, size: HeapSize) -> List<Entry> {
   match kind {
     :tangled => tangled_heap(seed, size)
     :real => real_heap(seed, size)
+    :copied => copied_heap(seed, size)
   }
 }
 

@@ -57,3 +57,25 @@ assert sections("two revisions", fork) == [("Family 1", 40_001)]
 draft = [word() for _ in range(750)]
 history = [(text, 200) for text in versions(draft, 400)]
 assert sections("400 versions", history) == [("Family 1", 80_000)]
+
+
+def changed(words):
+    """Returns a stretch of the words, often with new ones before or after it."""
+    kept = rng.randint(len(words) // 3, len(words))
+    start = rng.randint(0, len(words) - kept)
+    before, after = ([word() for _ in range(rng.choice([0, 100, 300]))] for _ in range(2))
+    return before + words[start:start + kept] + after
+
+
+# However the files are related, copies only add rows. Many of these pairs share runs, and yet aren't
+# relatives, or a fragment and its source.
+for n in range(6):
+    texts = {
+        text
+        for _ in range(rng.choice([2, 5, 20]))
+        for text in versions(changed(draft), rng.choice([1, 3, 20]))
+    }
+    copies, options = 60_000 // len(texts), ("-m", str(rng.choice([30, 50, 80, 100])))
+    few = sections(f"{len(texts)} files, twice", [(text, 2) for text in texts], *options)
+    many = sections(f"{copies} times", [(text, copies) for text in texts], *options)
+    assert many == [(heading, rows // 2 * copies) for heading, rows in few], (few, many)
