@@ -158,8 +158,8 @@ and `cat`. It follows that one that has lost whole lines still looks complete, s
 
 On four cores, a plain `digest` reads over 600 MB a second on each, with a file to a core. `group` takes a
 second or two for 100,000 digests, and under 20 s and 3.3 GB for a million, if only relatives have
-text in common. But files that share a passage, such as a licence or a letterhead, have to be compared
-pair by pair. So 125,000 system and source files took 40 s, and 20,000 letters with one letterhead
+text in common. Exact copies are compared just once, however many there are. But different files that
+share a passage, such as a licence or a letterhead, have to be compared pair by pair. So 125,000 system and source files took 40 s, and 20,000 letters with one letterhead
 took 110 s.
 
 ## What's proved

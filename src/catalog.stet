@@ -2,6 +2,7 @@
 part proofs/catalog
 
 import parallel
+import ./copies { Copies }
 import ./digest { Digest }
 import ./index { Index, Span, are_postings_of, covers, has_one_run }
 import ./judge { can_be_judged, compared_with, doubt_about, have_piece_size_in_common }
@@ -15,12 +16,14 @@ pub data PieceCounts { fewest: Int, most: Int }
 pub type Catalog {
   pub readonly judged: List<Entry>,
   pub readonly apart: List<Entry>,
+  pub readonly copies: Copies,
   pub readonly index: Index,
 }
   claim every entry in @judged { can_be_judged(entry.digest) }
   claim every entry in @apart { not can_be_judged(entry.digest) }
   claim is_ranked(@judged) and is_ranked(@apart)
-  claim are_postings_of(@index.postings, @judged)
+  claim @copies.fit(@judged)
+  claim are_postings_of(@index.postings, @judged, @copies.original)
 
   // So no family or fragment comes from a digest of text and a digest of bytes together.
   claim are_of_one_kind(@judged)
@@ -33,8 +36,9 @@ pub fn Catalog.new(take entries: List<Entry>) -> Catalog {
   rank(edit entries)
   judged = parallel.filter(entries, entry => doubt_about(entry.digest) is none)
   apart = parallel.filter(entries, entry => doubt_about(entry.digest) is not none)
-  index = Index.new(judged)
-  Catalog { judged, apart, index }
+  copies = Copies.among(judged)
+  index = Index.new(judged, copies.original)
+  Catalog { judged, apart, copies, index }
 }
 
 // No entry is lost, and none is made up.
@@ -86,7 +90,11 @@ fn outranks(a: Entry, b: Entry) -> Bool {
 
 fn piece_count(entry: Entry) -> Size { entry.digest.signatures[0].size }
 
-// Returns the postings of the files that outrank this one and share a run with it. A pair is
+pub inline fn Catalog.is_original(self, file: Int) -> Bool {
+  @copies.original.get(file) is some(first) and first == file
+}
+
+// Returns the postings of the originals that outrank this one and share a run with it. A pair is
 // compared at the finest piece size of the one with the higher rank, which is why only the finest
 // signatures are indexed. `wanted` takes this file's number of pieces at that size, and limits the
 // other's.
@@ -140,6 +148,7 @@ pub spec fn Catalog.lists(self, spans: [Span], file: Int) -> Bool {
 
 pub spec fn Catalog.is_candidate(self, file: Int, other: Int, counts: PieceCounts) -> Bool {
   0 <= other < file < @judged.size
+    and @is_original(other)
     and have_run_in_common(@judged[file].digest, @judged[other].digest)
     and counts.fewest <= @pieces_compared(other, file) <= counts.most
 }

@@ -3,12 +3,13 @@
 //
 // A family of n files has some n^2 related pairs, and n links are enough. So a first round links
 // each file to just one relative, which finds most of each family. The second round then only has
-// to try pairs that the first left in different families.
+// to try pairs that the first left in different families. A copy is just linked to its original.
 part proofs/families
 
 import graph { UnionFind }
 import parallel
 import ./catalog { Catalog, PieceCounts, have_run_in_common }
+import ./copies { have_same_pieces }
 import ./digest { Digest, max_pieces }
 import ./distance
 import ./index { FileId, Posting, Span, covers, has_one_run }
@@ -120,12 +121,12 @@ fn family_labels(catalog: Catalog, min_similarity: Percent) -> List<Size> {
 
   known = KnownFamilies.new(catalog.index.postings, linked.labels(count))
   other_links = parallel.filled_by(count, file => {
-    if first_links[file] is none { return List<FileId>() }
+    if first_links[file] is none or not catalog.is_original(file) { return List<FileId>() }
     relatives_elsewhere(catalog, known, file, min_similarity)
   })
 
   prove every file in 0..count {
-    reaches_all_relatives(catalog.judged, known.labels, file, other_links[file], min_similarity)
+    reaches_all_relatives(catalog, known.labels, file, other_links[file], min_similarity)
   }
 
   for file, relatives in other_links {
@@ -139,7 +140,9 @@ fn family_labels(catalog: Catalog, min_similarity: Percent) -> List<Size> {
     }
   }
 
-  linked.labels(count)
+  labels = linked.labels(count)
+  proof copies_follow_originals(catalog, labels, min_similarity)
+  labels
 }
 
 // Links two relatives. The last two parameters are only for the proof that they are.
@@ -173,7 +176,16 @@ fn first_relative(catalog: Catalog, file: Size, min_similarity: Percent) -> File
   }
 
   claim if result is none {
-    every other in 0..file { not are_relatives(files[file], files[other], min_similarity) }
+    every other in 0..file {
+      if catalog.is_original(other) { not are_relatives(files[file], files[other], min_similarity) }
+    }
+  }
+
+  claim if not catalog.is_original(file) { result == catalog.copies.original[file] }
+
+  if not catalog.is_original(file) {
+    proof copies_are_relatives(files[file], files[catalog.copies.original[file]], min_similarity)
+    return catalog.copies.original[file]
   }
 
   postings = catalog.index.postings
@@ -223,7 +235,7 @@ fn relatives_elsewhere(
 ) -> List<FileId> {
   require file < catalog.judged.size
   proved require known.labels.size == catalog.judged.size and known.fits(catalog.index.postings)
-  claim reaches_all_relatives(catalog.judged, known.labels, file, result, min_similarity)
+  claim reaches_all_relatives(catalog, known.labels, file, result, min_similarity)
 
   postings = catalog.index.postings
   spans = possible_relatives(catalog, file, min_similarity)
@@ -263,7 +275,8 @@ fn relatives_elsewhere(
   relatives
 }
 
-// Returns postings that share a run with the file, including one for each relative of higher rank.
+// Returns postings that share a run with the file, including one for each related original of
+// higher rank.
 fn possible_relatives(catalog: Catalog, file: Size, min_similarity: Percent) -> List<Span> {
   require file < catalog.judged.size
   spec files = catalog.judged
@@ -276,11 +289,13 @@ fn possible_relatives(catalog: Catalog, file: Size, min_similarity: Percent) -> 
   }
 
   claim every other in 0..file {
-    if are_relatives(files[file], files[other], min_similarity) { catalog.lists(result, other) }
+    if catalog.is_original(other) and are_relatives(files[file], files[other], min_similarity) {
+      catalog.lists(result, other)
+    }
   }
 
   prove every other in 0..file {
-    if are_relatives(files[file], files[other], min_similarity) {
+    if catalog.is_original(other) and are_relatives(files[file], files[other], min_similarity) {
       catalog.is_candidate(
         file,
         other,

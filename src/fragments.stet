@@ -6,6 +6,7 @@ part proofs/fragments
 
 import parallel
 import ./catalog { Catalog, PieceCounts, have_run_in_common }
+import ./copies { have_same_pieces }
 import ./digest { Digest, max_pieces }
 import ./index { FileId, Posting, Span }
 import ./judge { Percent, compared_with, share_by_edits }
@@ -74,10 +75,6 @@ pub proof fn only_pieces_count(
     == found_in(others, other_part, other_whole)?.share_found
 }
 
-spec fn have_same_pieces(a: Digest, b: Digest) -> Bool {
-  a.level == b.level and a.signatures == b.signatures
-}
-
 // Returns the fragments in order of rank, each with the file in which most of it is found.
 pub fn find(catalog: Catalog) -> List<Fragment> {
   claim result == fragments_by_every_pair(catalog.judged)
@@ -90,9 +87,27 @@ pub fn find(catalog: Catalog) -> List<Fragment> {
   }
 
   lengths = Lengths.new(catalog.judged, catalog.index.postings)
-  parallel
-    .filled_by(catalog.judged.size, file => as_fragment(catalog, lengths, u32(file)))
+  searched = parallel.filled_by(catalog.judged.size, file => {
+    if catalog.is_original(file) { as_fragment(catalog, lengths, u32(file)) } else { none }
+  })
+
+  List
+    .filled_by(
+      searched.size,
+      file => like_its_original(catalog, u32(file), searched[catalog.copies.original[file]]),
+    )
     .filter_map(found => found)
+}
+
+// A copy is a fragment of the file that its original is.
+fn like_its_original(catalog: Catalog, part: FileId, originals: Fragment?) -> Fragment? {
+  spec files = catalog.judged
+  proved require part < files.size
+    and originals == closest(first_holders(files, catalog.copies.original[part], files.size))
+  claim result == closest(first_holders(files, part, files.size))
+
+  proof copies_have_the_same_holders(files, part, catalog.copies.original[part], files.size)
+  Fragment { ..try originals, part }
 }
 
 // Each file's pieces less its repeats. The index goes by all the pieces, so it also offers files
@@ -140,28 +155,29 @@ fn as_fragment(catalog: Catalog, lengths: Lengths, part: FileId) -> Fragment? {
 
   postings = catalog.index.postings
   spans = possible_holders(catalog, part)
+  proof copies_hold_alike(catalog, part)
   var rivals = List<Fragment>(), tried = Set<FileId>()
   for done, span in spans {
-    invariant are_holders(files, part, rivals) and fits_tried(files, part, rivals, tried)
+    invariant are_holders(files, part, rivals) and fits_tried(catalog, part, rivals, tried)
     invariant every i in 0..done {
-      are_settled(files, part, rivals, postings, spans[i].start, spans[i].end)
+      are_settled(catalog, part, rivals, spans[i].start, spans[i].end)
     }
 
     var at: Int = span.start
     while at < span.end {
       invariant at >= span.start
-      invariant are_holders(files, part, rivals) and fits_tried(files, part, rivals, tried)
+      invariant are_holders(files, part, rivals) and fits_tried(catalog, part, rivals, tried)
       invariant every i in 0..done {
-        are_settled(files, part, rivals, postings, spans[i].start, spans[i].end)
+        are_settled(catalog, part, rivals, spans[i].start, spans[i].end)
       }
 
-      invariant are_settled(files, part, rivals, postings, span.start, at)
+      invariant are_settled(catalog, part, rivals, span.start, at)
 
       whole = postings[at].file
 
       // Postings and rivals are both in order of rank, so none of the rest would make the list.
-      if rivals.get(max_rivals - 1) is some(last) and whole >= last.whole {
-        prove are_settled(files, part, rivals, postings, span.start, span.end)
+      if is_too_late(rivals, whole) {
+        prove are_settled(catalog, part, rivals, span.start, span.end)
         break
       }
 
@@ -170,10 +186,7 @@ fn as_fragment(catalog: Catalog, lengths: Lengths, part: FileId) -> Fragment? {
         continue
       }
 
-      if tried.add(whole) and look_in(catalog, part, whole) is some(found) {
-        admit(edit rivals, found)
-      }
-
+      if tried.add(whole) { look_in_copies(catalog, part, whole, edit rivals) }
       at += 1
     }
   }
@@ -183,7 +196,7 @@ fn as_fragment(catalog: Catalog, lengths: Lengths, part: FileId) -> Fragment? {
   rivals.min_by(rival => (-rival.share_found, rival.whole))
 }
 
-// Returns postings that could hold the part, including one for each file that does.
+// Returns postings that could hold the part, including one for each original that does.
 fn possible_holders(catalog: Catalog, part: FileId) -> List<Span> {
   require part < catalog.judged.size
   spec files = catalog.judged
@@ -191,12 +204,15 @@ fn possible_holders(catalog: Catalog, part: FileId) -> List<Span> {
   claim every span in result {
     index.has_one_run(postings, span) and every at in span.start..span.end {
       postings[at].file < part
+        and catalog.is_original(postings[at].file)
         and have_run_in_common(files[part].digest, files[postings[at].file].digest)
     }
   }
 
   claim every whole in 0..files.size {
-    if found_in(files, part, whole) is not none { catalog.lists(result, whole) }
+    if catalog.is_original(whole) and found_in(files, part, whole) is not none {
+      catalog.lists(result, whole)
+    }
   }
 
   catalog.candidates(part, pieces => counts_of_a_whole(pieces))
@@ -218,6 +234,43 @@ fn look_in(catalog: Catalog, part: FileId, whole: FileId) -> Fragment? {
 
   share_found = try judge.share_found(catalog.judged[part].digest, catalog.judged[whole].digest)
   if share_found < min_share_found { none } else { Fragment { part, whole, share_found } }
+}
+
+// The list is full of files that rank at least as high.
+fn is_too_late(rivals: [Fragment], whole: FileId) -> Bool {
+  rivals.get(max_rivals - 1) is some(last) and whole >= last.whole
+}
+
+// What's found in an original is found in each of its copies, and each of them takes a place.
+fn look_in_copies(catalog: Catalog, part: FileId, original: FileId, edit rivals: List<Fragment>) {
+  spec files = catalog.judged
+  proved require original < part < files.size
+    and could_hold(files[original].digest, files[part].digest)
+  proved require are_holders(files, part, rivals)
+  proved require every rival in rivals { catalog.copies.original.get(rival.whole) != original }
+  claim are_holders(files, part, rivals) and are_copies_settled(catalog, part, rivals, original)
+  claim every rival in rivals {
+    (old rivals).has(rival) or catalog.copies.original.get(rival.whole) == original
+  }
+
+  claim every whole: Int {
+    if is_decided(old rivals, whole) { is_decided(rivals, whole) }
+  }
+
+  proof copies_hold_alike(catalog, part)
+  found = look_in(catalog, part, original) else return
+  wholes = catalog.copies.of[original]
+  for done, whole in wholes {
+    invariant are_holders(files, part, rivals)
+    invariant every rival in rivals { (old rivals).has(rival) or wholes[..done].has(rival.whole) }
+    invariant every at in 0..done { is_decided(rivals, wholes[at]) }
+    invariant every each: Int {
+      if is_decided(old rivals, each) { is_decided(rivals, each) }
+    }
+
+    if is_too_late(rivals, whole) { break }
+    admit(edit rivals, Fragment { ..found, whole })
+  }
 }
 
 // Keeps the rivals of highest rank.

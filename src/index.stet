@@ -41,14 +41,18 @@ spec fn is_bucket_start(postings: [Posting], shift: Int, bucket: Int, start: Int
     and every at, posting in postings { (at < start) == (posting.run >> shift < bucket) }
 }
 
-// There's a posting for each run in each file's finest signature, and for nothing else.
-pub spec fn are_postings_of(postings: [Posting], entries: [Entry]) -> Bool {
+// There's a posting for each run in each original's finest signature, and for nothing else.
+pub spec fn are_postings_of(postings: [Posting], entries: [Entry], original: [FileId]) -> Bool {
   (every posting in postings {
-    posting.file < entries.size and has_run(entries[posting.file].digest.signatures[0], posting.run)
+    posting.file < entries.size
+      and original.get(posting.file) == posting.file
+      and has_run(entries[posting.file].digest.signatures[0], posting.run)
   })
     and every file, entry in entries {
       every at in 0..run_count(entry.digest.signatures[0]) {
-        has_posting(postings, run_at(entry.digest.signatures[0], at), file)
+        if original.get(file) is some(first) and first == file {
+          has_posting(postings, run_at(entry.digest.signatures[0], at), file)
+        }
       }
     }
 }
@@ -57,10 +61,11 @@ pub spec fn has_posting(postings: [Posting], run: Run, file: Int) -> Bool {
   any posting in postings { posting.run == run and posting.file == file }
 }
 
-pub fn Index.new(entries: [Entry]) -> Index {
-  claim are_postings_of(result.postings, entries)
+// A file is left out unless it's its own `original`.
+pub fn Index.new(entries: [Entry], original: [FileId]) -> Index {
+  claim are_postings_of(result.postings, entries, original)
 
-  var postings = postings_of(entries)
+  var postings = postings_of(entries, original)
   parallel.sort_by_int(edit postings, posting => sort_key(posting.run, posting.file))
 
   // A bucket has four to eight postings on average.
@@ -70,14 +75,15 @@ pub fn Index.new(entries: [Entry]) -> Index {
   Index { postings, bucket_starts, bucket_shift }
 }
 
-fn postings_of(entries: [Entry]) -> List<Posting> {
-  claim are_postings_of(result, entries)
+fn postings_of(entries: [Entry], original: [FileId]) -> List<Posting> {
+  claim are_postings_of(result, entries, original)
 
   var postings = List<Posting>()
   postings.reserve(entries.sum(entry => entry.digest.signatures[0].size))
   for file, entry in entries {
-    invariant are_postings_of(postings, entries[..file])
+    invariant are_postings_of(postings, entries[..file], original)
 
+    if original[file] != file { continue }
     runs = runs_of(entry.digest.signatures[0])
     spec before = postings
     for at, run in runs {

@@ -11,10 +11,12 @@ type FileCount = Int where 0 <= it <= 60
 test "a lookup finds just the files that have each run" (seed: Int, count: FileCount) {
   var rng = random.new(seed)
   signatures = List.filled_by(count, _ => random_signature(edit rng))
-  index = Index.new(signatures.map(finest => Entry {
+  entries = signatures.map(finest => Entry {
     name: "file",
     digest: Digest { size: 0, level: 4, signatures: [finest, [], [], []] },
-  }))
+  })
+
+  index = Index.new(entries, List.filled_by(count, file => u32(file)))
 
   wanted = random_signature(edit rng)
   files = Span { start: rng.below(count + 1), end: rng.below(count + 1) }

@@ -84,20 +84,24 @@ spec fn is_reached(labels: [Size], file: Int, links: [FileId], label: Size) -> B
   labels.get(file) == label or any link in links { labels.get(link) == label }
 }
 
-// The links are to relatives, and lead to the known family of each relative of higher rank.
+// The links are to relatives. An original's lead to the known family of each related original of
+// higher rank.
 spec fn reaches_all_relatives(
-  files: [Entry],
+  catalog: Catalog,
   labels: [Size],
   file: Int,
   links: [FileId],
   min_similarity: Percent,
 ) -> Bool {
+  files = catalog.judged[..]
   0 <= file < files.size == labels.size
     and (every link in links {
       link < file and are_relatives(files[file], files[link], min_similarity)
     })
     and every other in 0..file {
-      if are_relatives(files[file], files[other], min_similarity) {
+      if catalog.is_original(file)
+          and catalog.is_original(other)
+          and are_relatives(files[file], files[other], min_similarity) {
         is_reached(labels, file, links, labels[other])
       }
     }
@@ -113,4 +117,57 @@ proof fn relatives_are_within_reach(a: Entry, b: Entry, min_similarity: Percent)
 
   distance.is_a_distance(ours, theirs)
   prove min_similarity * max(ours.size, theirs.size) <= 100 * min(ours.size, theirs.size)
+}
+
+proof fn copies_are_relatives(a: Entry, b: Entry, min_similarity: Percent) {
+  require have_same_pieces(a.digest, b.digest), judge.can_be_judged(a.digest)
+  claim are_relatives(a, b, min_similarity)
+
+  distance.is_a_distance(a.digest.signatures[0], b.digest.signatures[0])
+}
+
+proof fn copies_have_the_same_relatives(
+  a: Entry,
+  b: Entry,
+  c: Entry,
+  d: Entry,
+  min_similarity: Percent,
+) {
+  require have_same_pieces(a.digest, c.digest), have_same_pieces(b.digest, d.digest)
+  claim are_relatives(a, b, min_similarity) == are_relatives(c, d, min_similarity)
+}
+
+// It's enough to keep related originals together, and each copy with its original.
+proof fn copies_follow_originals(catalog: Catalog, labels: [Size], min_similarity: Percent) {
+  spec files = catalog.judged
+  spec original = catalog.copies.original
+
+  require labels.size == files.size
+  require every file, first in original { labels[file] == labels[first] }
+  require every a in 0..files.size {
+    every b in 0..a {
+      if catalog.is_original(a)
+          and catalog.is_original(b)
+          and are_relatives(files[a], files[b], min_similarity) {
+        labels[a] == labels[b]
+      }
+    }
+  }
+
+  claim keeps_relatives_together(labels, files, min_similarity)
+
+  prove every a in 0..files.size {
+    every b in 0..a {
+      if are_relatives(files[a], files[b], min_similarity) { labels[a] == labels[b] }
+    }
+  } by {
+    copies_have_the_same_relatives(
+      files[a],
+      files[b],
+      files[original[a]],
+      files[original[b]],
+      min_similarity,
+    )
+    relatives_are_mutual(files[original[a]], files[original[b]], min_similarity)
+  }
 }

@@ -49,22 +49,42 @@ spec fn is_settled(files: [Entry], part: Int, rivals: [Fragment], whole: Int) ->
   found_in(files, part, whole) is none or is_decided(rivals, whole)
 }
 
-spec fn are_settled(
-  files: [Entry],
-  part: Int,
-  rivals: [Fragment],
-  postings: [Posting],
-  start: Int,
-  end: Int,
-) -> Bool {
-  every at in max(start, 0)..min(end, postings.size) {
-    is_settled(files, part, rivals, postings[at].file)
+spec fn are_copies_settled(catalog: Catalog, part: Int, rivals: [Fragment], original: Int) -> Bool {
+  every whole, first in catalog.copies.original {
+    if first == original { is_settled(catalog.judged, part, rivals, whole) }
   }
 }
 
-spec fn fits_tried(files: [Entry], part: Int, rivals: [Fragment], tried: Set<FileId>) -> Bool {
-  (every rival in rivals { tried.has(rival.whole) })
-    and every whole in tried { is_settled(files, part, rivals, whole) }
+spec fn are_settled(catalog: Catalog, part: Int, rivals: [Fragment], start: Int, end: Int) -> Bool {
+  every at in max(start, 0)..min(end, catalog.index.postings.size) {
+    are_copies_settled(catalog, part, rivals, catalog.index.postings[at].file)
+  }
+}
+
+spec fn fits_tried(catalog: Catalog, part: Int, rivals: [Fragment], tried: Set<FileId>) -> Bool {
+  (every rival in rivals {
+    catalog.copies.original.get(rival.whole) is some(first) and tried.has(first)
+  }) and every whole in tried { are_copies_settled(catalog, part, rivals, whole) }
+}
+
+proof fn copies_hold_alike(catalog: Catalog, part: FileId) {
+  require part < catalog.judged.size
+
+  spec files = catalog.judged
+  claim every whole, first in catalog.copies.original {
+    found_in(files, part, whole)?.share_found == found_in(files, part, first)?.share_found
+  } by {
+    only_pieces_count(files, part, u32(whole), files, part, first)
+  }
+}
+
+proof fn copies_have_the_same_holders(files: [Entry], part: FileId, original: FileId, end: Int) {
+  require part < files.size, original < files.size, 0 <= end <= files.size
+  require have_same_pieces(files[part].digest, files[original].digest)
+  claim first_holders(files, part, end)
+    == first_holders(files, original, end).map(found => Fragment { ..found, part })
+
+  if end > 0 { copies_have_the_same_holders(files, part, original, end - 1) }
 }
 
 proof fn are_the_first_holders(files: [Entry], part: Int, rivals: [Fragment], end: Int) {
