@@ -110,32 +110,43 @@ fn like_its_original(catalog: Catalog, part: FileId, originals: Fragment?) -> Fr
   Fragment { ..try originals, part }
 }
 
-// Each file's pieces less its repeats. The index goes by all the pieces, so it also offers files
-// that are too short. For each posting, `stretch` counts those in a row that begin with it and are
-// no longer, so that a search can pass over them in one step.
-type Lengths { of_file: List<Int>, stretch: List<u32> }
+// A file's pieces less its repeats, at its finest level. It's small, so that all of them stay
+// cached.
+data Length { level: u8, pieces: u8 }
+
+fn length_of(digest: Digest) -> Length {
+  claim is_length_of(result, digest)
+
+  finest = digest.signatures[0]
+  Length { level: u8(digest.level), pieces: u8(finest.size - count_repeats(finest)) }
+}
+
+fn Length.is_at_most(self, other: Length) -> Bool {
+  @level == other.level and @pieces <= other.pieces
+}
+
+// The index goes by all of a file's pieces, so it also offers files that are too short. For each
+// posting, `stretch` counts those in a row that begin with it and are no longer, so that a search
+// can pass over them in one step.
+type Lengths { of_file: List<Length>, stretch: List<u32> }
 
 fn Lengths.new(files: [Entry], postings: [Posting]) -> Lengths {
   claim result.fit(files, postings)
 
-  of_file = parallel.map(files, entry => {
-    entry.digest.signatures[0].size - count_repeats(entry.digest.signatures[0])
-  })
-
+  of_file = parallel.map(files, entry => length_of(entry.digest))
   var stretch = List.filled(postings.size, u32(1))
   for start in reverse 0..postings.size {
     invariant stretch.size == postings.size
     invariant every at in start..postings.size {
-      is_stretch(files, of_file, postings, at, at + stretch[at])
+      is_stretch(of_file, postings, at, at + stretch[at])
     }
 
     first = postings[start]
     var end = start + 1
     while postings.get(end) is some(next)
         and next.run == first.run
-        and of_file[next.file] <= of_file[first.file]
-        and files[next.file].digest.level == files[first.file].digest.level {
-      invariant is_stretch(files, of_file, postings, start, end)
+        and of_file[next.file].is_at_most(of_file[first.file]) {
+      invariant is_stretch(of_file, postings, start, end)
 
       end += stretch[end]
     }
@@ -181,7 +192,7 @@ fn as_fragment(catalog: Catalog, lengths: Lengths, part: FileId) -> Fragment? {
         break
       }
 
-      if lengths.of_file[whole] < length_needed(catalog, part, whole) {
+      if lengths.of_file[whole].pieces < length_needed(catalog, part, whole) {
         at += lengths.stretch[at]
         continue
       }

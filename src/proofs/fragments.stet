@@ -1,32 +1,23 @@
 part of fragments
 
+spec fn is_length_of(length: Length, digest: Digest) -> Bool {
+  length.level == digest.level
+    and length.pieces == digest.signatures[0].size - repeats_in(digest.signatures[0])
+}
+
 spec fn Lengths.fit(self, files: [Entry], postings: [Posting]) -> Bool {
   @of_file.size == files.size
     and @stretch.size == postings.size
-    and (every file, entry in files {
-      @of_file[file] == entry.digest.signatures[0].size - repeats_in(entry.digest.signatures[0])
-    })
-    and every at in 0..postings.size {
-      is_stretch(files, @of_file, postings, at, at + @stretch[at])
-    }
+    and (every file, entry in files { is_length_of(@of_file[file], entry.digest) })
+    and every at in 0..postings.size { is_stretch(@of_file, postings, at, at + @stretch[at]) }
 }
 
-spec fn is_stretch(
-  files: [Entry],
-  lengths: [Int],
-  postings: [Posting],
-  start: Int,
-  end: Int,
-) -> Bool {
+spec fn is_stretch(lengths: [Length], postings: [Posting], start: Int, end: Int) -> Bool {
   0 <= start < end <= postings.size and every at in start + 1..end {
-    is_no_longer(files, lengths, postings[at].file, postings[start].file)
+    lengths.get(postings[at].file) is some(length)
+      and lengths.get(postings[start].file) is some(first)
+      and length.is_at_most(first)
   }
-}
-
-spec fn is_no_longer(files: [Entry], lengths: [Int], a: FileId, b: FileId) -> Bool {
-  max(a, b) < min(files.size, lengths.size)
-    and lengths[a] <= lengths[b]
-    and files[a].digest.level == files[b].digest.level
 }
 
 spec fn is_shortlist(rivals: [Fragment]) -> Bool {
