@@ -56,6 +56,12 @@ for first in $ways; do
   done
 done
 
+# A file that's also standard input gets one line, under its name.
+"$PROGRAM" digest copy > expected
+expect_exit 0 "$PROGRAM" digest - copy < copy
+diff expected out
+expect_text err '"-": passed over, as it'\''s the same file as "copy"'
+
 # -o doesn't replace a file that's to be digested, however either of them is named.
 for file in tree/sub/file folder_link/file file_link hard_link "$PWD/tree/sub/file"; do
   for path in $ways -; do
