@@ -62,6 +62,25 @@ expect_exit 0 "$PROGRAM" digest - copy < copy
 diff expected out
 expect_text err '"-": passed over, as it'\''s the same file as "copy"'
 
+# That holds for each way to reach it, wherever - comes, and even if part of the input has been read.
+for way in $ways /dev/stdin; do
+  "$PROGRAM" digest copy "$way" < tree/sub/file > expected
+  for paths in "- copy $way" "copy - $way" "copy $way -" "- copy $way hard_link"; do
+    for skipped in 0 10; do
+      { head -c $skipped > /dev/null; expect_exit 0 "$PROGRAM" digest $paths; } < tree/sub/file
+      diff expected out
+      expect_text err "\"-\": passed over, as it's the same file as \"$(sed -n '$s/.*  //p' out)\""
+    done
+  done
+done
+
+# Otherwise - keeps its line and its place, as it does for a pipe that holds the same bytes.
+"$PROGRAM" digest copy | sed 's/copy$/-/' > expected
+"$PROGRAM" digest copy >> expected
+expect_exit 0 "$PROGRAM" digest - copy < tree/sub/file
+diff expected out
+cat copy | "$PROGRAM" digest - copy | diff expected -
+
 # -o doesn't replace a file that's to be digested, however either of them is named.
 for file in tree/sub/file folder_link/file file_link hard_link "$PWD/tree/sub/file"; do
   for path in $ways -; do
