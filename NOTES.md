@@ -68,7 +68,9 @@
 - In a folder, only regular files are digested, in order of name. Links, pipes and devices are passed
   over in silence, but are read if the command line names them.
 - A file or pipe that one run reaches twice, by overlapping folders or by any kind of link, is listed
-  under its first name. Each other name gets a note on standard error, which isn't an error.
+  under its first name. Each other name gets a note on standard error, which isn't an error. But if
+  standard input is a regular file that's also reached by a name, that name gets the line, whichever
+  comes first, and `-` gets the note.
 - Two names are one file if they have both the same device and the same inode number, as two hard
   links do. Files on different devices are different files, whatever their inode numbers.
 - In a name, a backslash and any byte that isn't printable UTF-8 are written as `\xNN`.

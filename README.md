@@ -224,7 +224,7 @@ judged. Reading the listing, and printing each result in the right place, are on
 - Finding the files in a folder, passing over just those that were already reached by another path,
   giving each digest or error its own file's name and place, and printing it.
   The tests use up to 8,193 files, give one inode number to files on two devices, and fail each call
-  to the disk in turn. A file that's both named and given as `-` is listed twice (see REVIEWS.md).
+  to the disk in turn.
 - That FILE gets exactly the lines that would be printed, and is never left with part of them. The
   tests kill the run and cut the power at each file operation, fail each call to the disk in turn, fill
   the disk, and run two saves at once.

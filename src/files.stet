@@ -24,23 +24,18 @@ pub data Source { name: Text, path: Path? }
 data Identity { device: Int, inode: Int }
 
 // It has no identity if it's missing, which reading it will report.
-pub type Found { source: Source, identity: Identity? }
+pub type Found { source: Source, identity: Identity?, is_regular: Bool }
 
 // Returns the source itself, or if it's a folder, all the regular files below it. Links, pipes and
 // devices in a folder are passed over, since reading one could repeat a file or never end.
 pub fn expand(take source: Source, on_failure: fn(io.Error)) -> List<Found> {
-  path = source.path else return [Found { source, identity: identity_of_stdin() }]
-  stat = io.stat(path)
-  if stat?.kind != :folder { return [Found { source, identity: stat.map(identity_of) }] }
-  prefix = if source.name.ends_with("/") { source.name } else { source.name + "/" }
-  files_below(path, prefix, on_failure)
-}
+  stat = io.stat(source.path else "/dev/stdin")
+  if source.path is some(path) and stat?.kind == :folder {
+    prefix = if source.name.ends_with("/") { source.name } else { source.name + "/" }
+    return files_below(path, prefix, on_failure)
+  }
 
-// A stream has to be recognized under a name such as /dev/stdin, or two readers would split it. A
-// file needn't be, and standard input may be just the end of one.
-fn identity_of_stdin() -> Identity? {
-  stat = try io.stat("/dev/stdin")
-  if stat.kind is :file { none } else { identity_of(stat) }
+  [Found { source, identity: stat.map(identity_of), is_regular: stat?.kind == :file }]
 }
 
 fn identity_of(stat: io.Stat) -> Identity { Identity { device: stat.device, inode: stat.inode } }
@@ -65,6 +60,7 @@ fn files_below(folder: Path, prefix: Str, on_failure: fn(io.Error)) -> List<Foun
     files.push(Found {
       source: Source { name: prefix + name, path },
       identity: metadata.map(file => Identity { device: file.device, inode: file.inode }),
+      is_regular: true,
     })
 
     :enter
@@ -78,6 +74,7 @@ fn files_below(folder: Path, prefix: Str, on_failure: fn(io.Error)) -> List<Foun
 // of itself, and so like one that's safe to delete. `on_alias` gets a name that's dropped, and the
 // one that's kept.
 pub fn without_repeats(take files: List<Found>, on_alias: fn(Str, Str)) -> List<Source> {
+  put_stdin_after_its_name(edit files)
   var sources = List<Source>(), positions = Map<Identity, Size>()
   for file in take files {
     if file.identity is some(identity) {
@@ -98,19 +95,28 @@ pub fn without_repeats(take files: List<Found>, on_alias: fn(Str, Str)) -> List<
   sources
 }
 
+// A name says which file a line is for, and stands for the whole of it, where standard input may be
+// just its end. A pipe is listed under whichever comes first.
+fn put_stdin_after_its_name(edit files: List<Found>) {
+  stdin = files.find_where(file => file.source.path is none and file.is_regular) else return
+  named = files.find_where(file => {
+    file.source.path is not none and file.identity == files[stdin].identity
+  }) else return
+
+  if stdin < named { files.insert(named, files.remove(stdin)) }
+}
+
 // Whether there's a file at `path` that's to be digested. `found` is what the `named` sources were
-// expanded to, so it lacks standard input's file, and any in a folder that couldn't be listed.
+// expanded to, so it lacks any file in a folder that couldn't be listed.
 pub fn is_input(path: Path, named: [Source], found: [Found]) -> Bool {
   stat = io.stat(path) else return false
   if stat.kind is not :file { return false }
   if found.any(file => file.identity == identity_of(stat)) { return true }
 
-  named.any(source => match source.path {
-    none => io.is_same_file(path, "/dev/stdin")
-
-    // A name that can't be followed leads to no file, and mustn't stop the rest from being saved.
-    some(folder) => io.is_within(path, folder) catch _ { false }
-  })
+  // A name that can't be followed leads to no file, and mustn't stop the rest from being saved.
+  named.any(
+    source => source.path is some(folder) and (io.is_within(path, folder) catch _ { false })
+  )
 }
 
 // Passes on one outcome for each source, in order.
