@@ -1,6 +1,10 @@
 // These tests run the real main on a simulated machine.
+import io
+import sim
 import unix
-import server/scenarios { CommandResult, main_host, read_file, run_command, start_command }
+import server/scenarios {
+  CommandResult, main_host, read_file, run_command, start_command, write_file,
+}
 import ./samples { digest_of, edited, prose, repeated, utf16_bytes }
 
 fn with_files(contents: [(Str, [u8])], scene: fn()) {
@@ -151,6 +155,52 @@ test "whichever call to the disk fails, a file has its whole digest or an error"
     }
 
     expect blamed == Set.of(["heap", "heap/.", "heap/large", "heap/small"])
+  })
+}
+
+// Runs the command, and does the work just before its nth file operation. It's none if there are
+// fewer.
+fn run_during_work(command: Str, operation: Int, work: concurrent fn()) -> CommandResult? {
+  (result, worked) = sim.pause_at_file_operation(
+    operation,
+    1m,
+    () => run_command(command),
+    _ => {
+      work()
+      true
+    },
+  )
+
+  if worked is none { none } else { result }
+}
+
+fn rename(from: Path, to: Path) {
+  main_host().run_function(() => io.rename(from, to) catch error { panic("{error}") })
+}
+
+// As an editor does, this gives a file a new inode, and the next one the number that it had.
+test "a draft that's saved during a run isn't passed over as another" with scenarios {
+  operation = each(1..=40)
+  contents: [(Str, [u8])] = [("heap/a", "one"), ("heap/z", "other")]
+  scenarios.run(main_with_inodes_by_size, autostart: false, files: contents, () => {
+    result = run_during_work("digest heap", operation, () => {
+      write_file("heap/a", "one!")
+      write_file("heap/z", "two")
+    }) else return
+
+    expect operation < 40 and not result.stderr.contains("passed over")
+    expect result.stdout.contains("  heap/z\n") or result.exit_code == 1
+  })
+}
+
+test "a folder that's renamed during a run isn't left out in silence" with scenarios {
+  operation = each(1..=40)
+  with_files([("heap/a", "one"), ("heap/old/draft", "two")], () => {
+    result = run_during_work("digest heap", operation, () => rename("heap/old", "heap/renamed"))
+      else return
+    expect operation < 40
+    expect result.stdout.contains("/draft\n")
+      or (result.exit_code == 1 and result.stderr.contains(`"heap/old`))
   })
 }
 
