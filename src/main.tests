@@ -1,4 +1,5 @@
 // These tests run the real main on a simulated machine.
+import file_details
 import io
 import sim
 import unix
@@ -174,9 +175,11 @@ fn run_during_work(command: Str, operation: Int, work: concurrent fn()) -> Comma
   if worked is none { none } else { result }
 }
 
-fn rename(from: Path, to: Path) {
-  main_host().run_function(() => io.rename(from, to) catch error { panic("{error}") })
+fn on_host(work: fn() fails io.Error) {
+  main_host().run_function(() => work() catch error { panic("{error}") })
 }
+
+fn rename(from: Path, to: Path) { on_host(() => io.rename(from, to)) }
 
 // As an editor does, this gives a file a new inode, and the next one the number that it had.
 test "a draft that's saved during a run isn't passed over as another" with scenarios {
@@ -201,6 +204,82 @@ test "a folder that's renamed during a run isn't left out in silence" with scena
     expect operation < 40
     expect result.stdout.contains("/draft\n")
       or (result.exit_code == 1 and result.stderr.contains(`"heap/old`))
+  })
+}
+
+// What someone may do to the heap in the test below.
+type Work =
+  | save_drafts
+  | rename_file
+  | rename_folder
+  | rename_inner_folder
+  | rename_heap
+  | replace_folder
+  | leave_link
+
+fn Work.do(self) {
+  match self {
+    :save_drafts => {
+      write_file("heap/a", "aaaaa")
+      write_file("heap/z", "z")
+    }
+    :rename_file => rename("heap/z", "heap/b")
+    :rename_folder => rename("heap/old", "heap/new")
+    :rename_inner_folder => rename("heap/old/deep", "heap/old/deeper")
+    :rename_heap => rename("heap", "pile")
+    :replace_folder => {
+      rename("heap/old", "heap/new")
+      on_host(() => io.make_folders("heap/old"))
+    }
+    :leave_link => {
+      rename("heap/old", "heap/new")
+      on_host(() => file_details.make_symlink("new", "heap/old"))
+    }
+  }
+}
+
+// Whether a message is about this file, or a folder that it's in.
+fn blames(message: Str, file: Str) -> Bool {
+  name = message.split('"').get(1) else return false
+  path = name.trim_prefix("./").replace("/new", "/old").replace("/deeper", "/deep")
+  not message.contains("passed over") and "{file}/".starts_with("{path.trim_suffix("/.")}/")
+}
+
+test "whatever is done to the heap, and whenever, each draft has a line or an error"
+    with scenarios {
+  (work, output, operation) = (each(Work.all), each("", "-o list"), each(1..=70))
+  heap: [(Str, [u8])] = [
+    ("heap/a", "a"),
+    ("heap/old/deep/note", "nn"),
+    ("heap/old/draft", "ddd"),
+    ("heap/z", "zzzz"),
+  ]
+  scenarios.run(main_with_inodes_by_size, autostart: false, files: heap, () => {
+    result = run_during_work("digest {output} heap", operation, () => work.do()) else return
+    expect operation < 70 and not result.stderr.contains("passed over")
+    expect result.exit_code == if result.stderr == "" { 0 } else { 1 }
+    listing = read_file("list") else result.stdout
+    for (name, contents) in heap {
+      // Each version of a draft has its own letter, some number of times.
+      lines =
+        [1, 2, 3, 4, 5].count(size => listing.contains(digest_of(repeated(contents, size)).text()))
+      expect lines == 1 or result.stderr.lines().any(message => blames(message, name))
+    }
+  })
+}
+
+test "a hard link isn't lost when its file is saved under its other name" with scenarios {
+  operation = each(1..=50)
+  with_files([("heap/a", "old")], () => {
+    on_host(() => file_details.make_hard_link("heap/a", "heap/z"))
+    result = run_during_work(
+      "digest heap",
+      operation,
+      () => on_host(() => io.save("heap/a", "new")),
+    ) else return
+    expect operation < 50
+    expect result.stdout.contains(digest_of("old").text())
+      or (result.exit_code == 1 and result.stderr.lines().any(message => blames(message, "heap/z")))
   })
 }
 
