@@ -1,12 +1,12 @@
 // Finds files and digests them on all cores, and reads listings of digests.
 import cores
-import file_trees
 import io
 import system
 import ./digest { Digest }
 import ./hasher { Hasher, is_digest_of }
 import ./listing { Entry, Kind }
 import ./text { Extractor }
+import ./walk
 
 // A batch is printed before the next is begun, so that a long run shows its results as it goes.
 const batch_size = 4096
@@ -26,6 +26,10 @@ data Identity { device: Int, inode: Int }
 // It has no identity if it's missing, which reading it will report.
 pub type Found { source: Source, identity: Identity?, is_regular: Bool }
 
+fn Found.new(take source: Source, stat: io.Stat?) -> Found {
+  Found { source, identity: stat.map(identity_of), is_regular: stat?.kind == :file }
+}
+
 // Returns the source itself, or if it's a folder, all the regular files below it. Links, pipes and
 // devices in a folder are passed over, since reading one could repeat a file or never end.
 pub fn expand(take source: Source, on_failure: fn(io.Error)) -> List<Found> {
@@ -35,36 +39,16 @@ pub fn expand(take source: Source, on_failure: fn(io.Error)) -> List<Found> {
     return files_below(path, prefix, on_failure)
   }
 
-  [Found { source, identity: stat.map(identity_of), is_regular: stat?.kind == :file }]
+  [Found.new(source, stat)]
 }
 
 fn identity_of(stat: io.Stat) -> Identity { Identity { device: stat.device, inode: stat.inode } }
 
-// This walk goes on past an entry that can't be examined, where io.walk would drop its whole
-// folder.
 fn files_below(folder: Path, prefix: Str, on_failure: fn(io.Error)) -> List<Found> {
   var files = List<Found>()
-
-  // The period lets the folder be named by a link.
-  file_trees.walk("{folder}/.", entry => {
-    if entry.event is :failed(reason) { on_failure(file_trees.error_at(entry, reason)) }
-    if entry.event is not :found(:file) { return :enter }
-
-    metadata = file_trees.metadata_of(entry) catch error {
-      on_failure(error)
-      return :enter
-    }
-
-    name = system.decode_file_name(entry.relative_path)
-    path = folder.inside(name) else panic("a walk gives names that are inside its folder")
-    files.push(Found {
-      source: Source { name: prefix + name, path },
-      identity: metadata.map(file => Identity { device: file.device, inode: file.inode }),
-      is_regular: true,
-    })
-
-    :enter
-  })
+  walk.each_file(folder, (below, stat) => {
+    files.push(Found.new(Source { name: prefix + below, path: walk.path_of(folder, below) }, stat))
+  }, on_failure)
 
   files.sort_by(file => file.source.name[..])
   files

@@ -136,7 +136,7 @@ test "whichever call to the disk fails, a file has its whole digest or an error"
     ),
   )
   with_files([("heap/large", large), ("heap/small", small)], () => {
-    var blamed = Set<Text>()
+    var failures = Set<(Text, Text)>()
     for good_calls in 0..100 {
       main_host().edit_disk(disk => { disk.failing_calls = [good_calls] })
       result = run_command("{command} heap")
@@ -147,15 +147,17 @@ test "whichever call to the disk fails, a file has its whole digest or an error"
 
       expect result.exit_code == 1 and result.stderr.lines().size == 1
       name = result.stderr.split('"').get(1) else panic("an error names its file")
-      blamed.add(name)
-      expect result.stdout == match name {
-        "heap/large" => small_line
-        "heap/small" => large_line
-        else => ""
-      }
+      failures.add((name, result.stdout))
     }
 
-    expect blamed == Set.of(["heap", "heap/.", "heap/large", "heap/small"])
+    // The folder is blamed if it can't be listed, or checked for changes afterwards.
+    expected: [(Text, Text)] = [
+      ("heap", ""),
+      ("heap", large_line + small_line),
+      ("heap/large", small_line),
+      ("heap/small", large_line),
+    ]
+    expect failures == Set.of(expected)
   })
 }
 
@@ -242,7 +244,7 @@ fn Work.do(self) {
 fn blames(message: Str, file: Str) -> Bool {
   name = message.split('"').get(1) else return false
   path = name.trim_prefix("./").replace("/new", "/old").replace("/deeper", "/deep")
-  not message.contains("passed over") and "{file}/".starts_with("{path.trim_suffix("/.")}/")
+  not message.contains("passed over") and "{file}/".starts_with("{path}/")
 }
 
 test "whatever is done to the heap, and whenever, each draft has a line or an error"
@@ -945,7 +947,7 @@ test "whichever call to the disk fails, the listing is whole and the exit code i
     expect failures.pop() == ("list", 3, a + b)
     expected: [(Text, Int, Text?)] = [
       ("heap", 1, "old\n"),
-      ("heap/.", 1, "old\n"),
+      ("heap", 1, a + b),
       ("heap/a", 1, b),
       ("heap/b", 1, a),
       ("list", 3, "old\n"),
