@@ -14,8 +14,9 @@
 4. A file that's too short or repetitive to judge is listed apart, and never links a family.
 5. The index only saves time: the report is the one that trying every pair would give, in whatever
    order the digests come. So no run is ignored, however many files share it.
-6. No file goes missing, with or without `--text`: each one is in the report, or else an error says
-   why not.
+6. No file goes missing, with or without `--text` or `-o`: each one is in the report, or else an error
+   names it or its folder. That holds even if I save or rename files during the run, within the limits
+   in README.md.
 7. My files are only read, and never changed, with or without `--text`. The one file that's written is
    the FILE of `digest -o`, and never if it's one of the files to be digested.
 8. One run of `digest` never makes a file look like a copy of itself, by listing it under two paths.
@@ -29,6 +30,7 @@
 14. The FILE of `digest -o` holds either what it held before or the whole new listing, and never a part
     of one.
 15. With `-o`, an exit code of 0 means that the listing was saved, and has a line for every file.
+16. A file is passed over as another only if the two really are one file.
 
 ## Other rules
 - With `--text`, no file is refused for what it holds. Its text comes from these steps, in order.
@@ -71,8 +73,12 @@
   under its first name. Each other name gets a note on standard error, which isn't an error. But if
   standard input is a regular file that's also reached by a name, that name gets the line, whichever
   comes first, and `-` gets the note.
-- Two names are one file if they have both the same device and the same inode number, as two hard
-  links do. Files on different devices are different files, whatever their inode numbers.
+- Two names are one file if they have both the same device and the same inode number at the same time,
+  as two hard links do. Files on different devices are different files, whatever their inode numbers.
+  If the two are no longer one file when all have been read, the name that was passed over gets an error.
+- A file or folder that's renamed or removed between being found and being read gets an error. A folder
+  that changes during the search is searched once more for new names, so what was renamed may also get
+  its line.
 - In a name, a backslash and any byte that isn't printable UTF-8 are written as `\xNN`.
 - A file whose path is over about 4,096 bytes can't be read.
 - `digest` goes on after a file that it can't read. `group` and `compare` stop at the first bad line,

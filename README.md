@@ -77,6 +77,20 @@ works with `--text` too, and `-o -` is standard output.
 - A run that's killed during the save itself may leave a hidden file beside FILE, which the next save
   removes. If the disk fails just after FILE is replaced, the exit code is 3 though FILE is new.
 
+## Working while it runs
+
+You can save and rename files while `digest` runs. Each draft gets its line, or else an error names it
+or its folder, and the exit code is 1. Then run it again. An editor's temporary file that comes and goes
+can get such an error too.
+
+A listing isn't a snapshot, so some things can't be noticed:
+
+- A file that's created in a folder that has already been searched, or moved into one. A folder that
+  changes during the search is searched once more, but nothing is found after that.
+- A file that's moved out of the heap before it's found, or is moved again and again ahead of the search.
+- A file that's changed or renamed after it's read. Its line is for what it was.
+- A file that's overwritten in place while it's read, which may get the digest of a mix.
+
 ## Drafts that were saved in different ways
 
 A plain digest is of bytes, so a draft and its copy with CR LF, rewrapped or in UTF-16 may be

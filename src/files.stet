@@ -20,7 +20,7 @@ pub data BadLine { listing: Text, line_number: Int, message: LogLine }
 // A file, or standard input if there's no path.
 pub data Source { name: Text, path: Path? }
 
-// Which file a source is, whatever it's called.
+// Which file a source is, whatever it's called, until that file is removed or replaced.
 data Identity { device: Int, inode: Int }
 
 // It has no identity if it's missing, which reading it will report.
@@ -33,7 +33,7 @@ fn Found.new(take source: Source, stat: io.Stat?) -> Found {
 // Returns the source itself, or if it's a folder, all the regular files below it. Links, pipes and
 // devices in a folder are passed over, since reading one could repeat a file or never end.
 pub fn expand(take source: Source, on_failure: fn(io.Error)) -> List<Found> {
-  stat = io.stat(source.path else "/dev/stdin")
+  stat = stat_of(source)
   if source.path is some(path) and stat?.kind == :folder {
     prefix = if source.name.ends_with("/") { source.name } else { source.name + "/" }
     return files_below(path, prefix, on_failure)
@@ -54,20 +54,30 @@ fn files_below(folder: Path, prefix: Str, on_failure: fn(io.Error)) -> List<Foun
   files
 }
 
+// A source that was passed over, and the position of the one that was kept for its file.
+pub data Alias { source: Source, first: Size }
+
 // Keeps the first source for each file. With two lines in a listing, a file would look like a copy
-// of itself, and so like one that's safe to delete. `on_alias` gets a name that's dropped, and the
-// one that's kept.
-pub fn without_repeats(take files: List<Found>, on_alias: fn(Str, Str)) -> List<Source> {
+// of itself, and so like one that's safe to delete.
+pub fn without_repeats(
+  take files: List<Found>,
+  on_failure: fn(io.Error),
+) -> (List<Source>, List<Alias>) {
   put_stdin_after_its_name(edit files)
-  var sources = List<Source>(), positions = Map<Identity, Size>()
+  var sources = List<Source>(), aliases = List<Alias>(), positions = Map<Identity, Size>()
   for file in take files {
     if file.identity is some(identity) {
       if positions.get(identity) is some(first) {
-        if file.source.name != sources[first].name {
-          on_alias(file.source.name, sources[first].name)
+        if file.source.name == sources[first].name { continue }
+        is_alias = is_same_file(file.source, sources[first]) catch error {
+          on_failure(error)
+          continue
         }
 
-        continue
+        if is_alias {
+          aliases.push(Alias { source: file.source, first })
+          continue
+        }
       }
 
       positions[identity] = sources.size
@@ -76,8 +86,36 @@ pub fn without_repeats(take files: List<Found>, on_alias: fn(Str, Str)) -> List<
     sources.push(file.source)
   }
 
-  sources
+  (sources, aliases)
 }
+
+// Saving a file under one of its hard links parts them, and then the other has no line. So each
+// alias has to be checked again once its file has been read.
+pub fn Alias.check(self, sources: [Source]) {
+  if not is_same_file(@source, sources[@first]) {
+    fail io.Error { path: @source.name, reason: :changed }
+  }
+}
+
+// Whether the two lead to one file now. Their identities when they were found can't tell, since a
+// file that's saved gives up its inode number to the next. A failure names `source`.
+fn is_same_file(source: Source, other: Source) -> Bool {
+  loop {
+    (before, theirs, after) = (
+      identity_now(source),
+      identity_now(other),
+      identity_now(source),
+    ) catch error {
+      fail io.Error { ..error, path: source.name }
+    }
+
+    if before == after { return before is not none and before == theirs }
+  }
+}
+
+fn identity_now(source: Source) -> Identity? { stat_of(source).map(identity_of) }
+
+fn stat_of(source: Source) -> io.Stat? { io.stat(source.path else "/dev/stdin") }
 
 // A name says which file a line is for, and stands for the whole of it, where standard input may be
 // just its end. A pipe is listed under whichever comes first.

@@ -139,14 +139,20 @@ fn find_files(paths: Paths, edit exit_code: u8) -> List<Found> {
 
 // Passes on the line for each file, or reports why it has none.
 fn add_lines<E>(take found: List<Found>, kind: Kind, edit exit_code: u8, add: fn([u8]) fails E) {
-  sources = files.without_repeats(found, (alias, first) => {
-    Log.line("akin: {quoted(alias)}: passed over, as it's the same file as {quoted(first)}")
-  })
+  (sources, aliases) = files.without_repeats(found, error => { exit_code = report_unread(error) })
+  for alias in aliases {
+    (name, first) = (quoted(alias.source.name), quoted(sources[alias.first].name))
+    Log.line("akin: {name}: passed over, as it's the same file as {first}")
+  }
 
   files.digest_each(sources, kind, outcome => match outcome {
     :digested(entry) => add(entry.line())
     :failed(error) => exit_code = report_unread(error)
   })
+
+  for alias in aliases {
+    alias.check(sources) catch error { exit_code = report_unread(error) }
+  }
 }
 
 fn print_comparisons(listings: Listings) -> u8 {

@@ -258,8 +258,16 @@ test "whatever is done to the heap, and whenever, each draft has a line or an er
   ]
   scenarios.run(main_with_inodes_by_size, autostart: false, files: heap, () => {
     result = run_during_work("digest {output} heap", operation, () => work.do()) else return
-    expect operation < 70 and not result.stderr.contains("passed over")
-    expect result.exit_code == if result.stderr == "" { 0 } else { 1 }
+    expect operation < 70
+
+    // Only the link gives a draft a second name.
+    notes = result.stderr.lines().filter(message => message.contains("passed over"))
+    for note in notes {
+      [_, alias, _, first, _] = note.split('"').list() else panic("a note has two names")
+      expect work is :leave_link and alias.replace("/old", "/new") == first
+    }
+
+    expect result.exit_code == if result.stderr.lines().size == notes.size { 0 } else { 1 }
     listing = read_file("list") else result.stdout
     for (name, contents) in heap {
       // Each version of a draft has its own letter, some number of times.

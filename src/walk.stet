@@ -23,7 +23,13 @@ pub fn each_file(top: Path, on_file: fn(Str, io.Stat?), on_failure: fn(io.Error)
 }
 
 // Searches `start` and the folders below it, but for the names in `start` that are `known`.
-fn search(top: Path, start: Str, known: Set<Text>, on_file: fn(Str, io.Stat?), on_failure: fn(io.Error)) -> List<Listed> {
+fn search(
+  top: Path,
+  start: Str,
+  known: Set<Text>,
+  on_file: fn(Str, io.Stat?),
+  on_failure: fn(io.Error),
+) -> List<Listed> {
   var listed = List<Listed>(), waiting: List<Text> = [start]
   while waiting.pop() is some(below) {
     var subfolders = List<Text>()
