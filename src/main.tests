@@ -278,6 +278,20 @@ test "whatever is done to the heap, and whenever, each draft has a line or an er
   })
 }
 
+test "a draft that's reached twice has one line, whenever it's saved" with scenarios {
+  paths = each("heap ./heap", "heap heap", "heap/a heap", "heap link", "link heap/a")
+  operation = each(1..=60)
+  with_files([("heap/a", "old")], () => {
+    on_host(() => file_details.make_symlink("heap/a", "link"))
+    result = run_during_work(
+      "digest {paths}",
+      operation,
+      () => on_host(() => io.save("heap/a", "new")),
+    ) else return
+    expect operation < 60 and result.exit_code == 0 and result.stdout.lines().size == 1
+  })
+}
+
 test "a hard link isn't lost when its file is saved under its other name" with scenarios {
   operation = each(1..=50)
   with_files([("heap/a", "old")], () => {
