@@ -1,5 +1,6 @@
 // Finds files and digests them on all cores, and reads listings of digests.
 import cores
+import fnv
 import io
 import system
 import ./digest { Digest }
@@ -23,31 +24,40 @@ pub data Source { name: Text, path: Path? }
 // Which file a source is, whatever it's called, until that file is removed or replaced.
 data Identity { device: Int, inode: Int }
 
-// It has no identity if it's missing, which reading it will report.
-pub type Found { source: Source, identity: Identity?, is_regular: Bool }
+// It has no identity if it's missing, which reading it will report. `place` is a hash of its path
+// with the links resolved, which stays the same when a save gives it a new identity.
+pub type Found { source: Source, identity: Identity?, place: u64?, is_regular: Bool }
 
-fn Found.new(take source: Source, stat: io.Stat?) -> Found {
-  Found { source, identity: stat.map(identity_of), is_regular: stat?.kind == :file }
+fn Found.new(take source: Source, stat: io.Stat?, place: u64?) -> Found {
+  Found { source, identity: stat.map(identity_of), place, is_regular: stat?.kind == :file }
 }
 
 // Returns the source itself, or if it's a folder, all the regular files below it. Links, pipes and
 // devices in a folder are passed over, since reading one could repeat a file or never end.
 pub fn expand(take source: Source, on_failure: fn(io.Error)) -> List<Found> {
   stat = stat_of(source)
+  place = place_of(source)
   if source.path is some(path) and stat?.kind == :folder {
     prefix = if source.name.ends_with("/") { source.name } else { source.name + "/" }
-    return files_below(path, prefix, on_failure)
+    return files_below(path, prefix, place, on_failure)
   }
 
-  [Found.new(source, stat)]
+  [Found.new(source, stat, place)]
+}
+
+// A pipe may have no path to resolve, and a file can be read even if its whole path can't.
+fn place_of(source: Source) -> u64? {
+  real_path = io.real_path(try source.path) catch _ { return none }
+  fnv.hash_64(real_path.trim_suffix("/"))
 }
 
 fn identity_of(stat: io.Stat) -> Identity { Identity { device: stat.device, inode: stat.inode } }
 
-fn files_below(folder: Path, prefix: Str, on_failure: fn(io.Error)) -> List<Found> {
+fn files_below(folder: Path, prefix: Str, place: u64?, on_failure: fn(io.Error)) -> List<Found> {
   var files = List<Found>()
   walk.each_file(folder, (below, stat) => {
-    files.push(Found.new(Source { name: prefix + below, path: walk.path_of(folder, below) }, stat))
+    source = Source { name: prefix + below, path: walk.path_of(folder, below) }
+    files.push(Found.new(source, stat, place.map(start => fnv.hash_64("/{below}", start))))
   }, on_failure)
 
   files.sort_by(file => file.source.name[..])
@@ -64,26 +74,28 @@ pub fn without_repeats(
   on_failure: fn(io.Error),
 ) -> (List<Source>, List<Alias>) {
   put_stdin_after_its_name(edit files)
-  var sources = List<Source>(), aliases = List<Alias>(), positions = Map<Identity, Size>()
+  var sources = List<Source>(), aliases = List<Alias>()
+  var by_place = Map<u64, Size>(), by_identity = Map<Identity, Size>()
   for file in take files {
-    if file.identity is some(identity) {
-      if positions.get(identity) is some(first) {
-        if file.source.name == sources[first].name { continue }
-        is_alias = is_same_file(file.source, sources[first]) catch error {
-          on_failure(error)
-          continue
-        }
-
-        if is_alias {
-          aliases.push(Alias { source: file.source, first })
-          continue
-        }
-      }
-
-      positions[identity] = sources.size
+    var suspects = List<Size>()
+    if file.place is some(place) and by_place.get(place) is some(at) { suspects.push(at) }
+    if file.identity is some(identity) and by_identity.get(identity) is some(at) {
+      suspects.push(at)
     }
 
-    sources.push(file.source)
+    if suspects.any(at => sources[at].name == file.source.name) { continue }
+    first = suspects.first_where(at => is_same_file(file.source, sources[at])) catch error {
+      on_failure(error)
+      continue
+    }
+
+    if first is some(at) {
+      aliases.push(Alias { source: file.source, first: at })
+    } else {
+      if file.place is some(place) { by_place[place] = sources.size }
+      if file.identity is some(identity) { by_identity[identity] = sources.size }
+      sources.push(file.source)
+    }
   }
 
   (sources, aliases)

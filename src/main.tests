@@ -142,7 +142,7 @@ test "whichever call to the disk fails, a file has its whole digest or an error"
       result = run_command("{command} heap")
       if result.exit_code == 0 {
         expect result == CommandResult { stdout: large_line + small_line }
-        break
+        continue
       }
 
       expect result.exit_code == 1 and result.stderr.lines().size == 1
