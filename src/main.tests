@@ -777,6 +777,8 @@ test "a character is whole even if a read ends inside it" with scenarios {
   })
 }
 
+const old_listing = "6:16:F:F:F:F  note\n"
+
 // What `seq 1 400` prints.
 fn numbers() -> Text { List.filled_by(400, n => "{n + 1}\n").join("") }
 
@@ -825,7 +827,7 @@ test "a listing is saved, renewed despite an error, and kept if a folder is mist
 
 test "-o saves just what would be printed, with the same messages and exit code" with scenarios {
   arguments = each("", "-t ") + each("heap", "heap ./heap", "- heap/z", "missing heap", "empty")
-  with_files([("heap/z", "one"), ("heap/new\nline", ""), ("list", "old\n".repeat(99))], () => {
+  with_files([("heap/z", "one"), ("heap/new\nline", ""), ("list", old_listing.repeat(99))], () => {
     main_host().edit_disk(disk => { disk.folders["empty"] = true })
     printed = run_command("digest {arguments}", input: "two")
     for file in ["list", "new"] {
@@ -838,7 +840,7 @@ test "-o saves just what would be printed, with the same messages and exit code"
 
 test "with errors and no digest, a listing is neither replaced nor created" with scenarios {
   paths = each("missing", "empty missing", "locked", "locked/a", "heap")
-  with_files([("locked/a", "one"), ("heap/b", "two"), ("list", "old\n")], () => {
+  with_files([("locked/a", "one"), ("heap/b", "two"), ("list", old_listing)], () => {
     main_host().edit_disk(disk => {
       disk.folders["empty"] = true
       disk.denied = ["locked", "heap/b"]
@@ -847,7 +849,7 @@ test "with errors and no digest, a listing is neither replaced nor created" with
     printed = run_command("digest {paths}")
     expect printed.exit_code == 1
     expect run_command("digest -o {each("list", "new")} {paths}") == printed
-    expect read_file("list") == "old\n" and read_file("new") is none
+    expect read_file("list") == old_listing and read_file("new") is none
   })
 }
 
@@ -857,7 +859,7 @@ test "a listing that can't be saved is named, and no folder is made for it" with
     ("locked/list", "access is denied"),
     ("heap", "it's a folder"),
   )
-  with_files([("note", "hello\n"), ("heap/a", "one"), ("locked/list", "old\n")], () => {
+  with_files([("note", "hello\n"), ("heap/a", "one"), ("locked/list", old_listing)], () => {
     main_host().edit_disk(disk => { disk.denied = ["locked"] })
     expect run_command("digest -o {file} note") == refusal_to_save(file, reason)
     main_host().edit_disk(disk => {
@@ -867,12 +869,12 @@ test "a listing that can't be saved is named, and no folder is made for it" with
 }
 
 test "a full disk leaves the old listing, and outranks a file that can't be read" with scenarios {
-  with_files([("a", "one"), ("list", "old\n")], () => {
+  with_files([("a", "one"), ("list", old_listing)], () => {
     room = each(0, 5)
     main_host().edit_disk(disk => { disk.free_bytes = room })
     expect run_command("digest -o list a") == refusal_to_save("list", "the disk is full")
     expect run_command("digest -o list a missing").exit_code == 3
-    expect read_file("list") == "old\n"
+    expect read_file("list") == old_listing
     main_host().edit_disk(disk => { expect disk.files.size == 2 })
   })
 }
@@ -911,7 +913,7 @@ test "a listing can be created in its heap, but is then one of its files" with s
 }
 
 test "a path that can't be followed doesn't stop a listing from being renewed" with scenarios {
-  with_files([("a", "one"), ("locked/b", "two"), ("list", "old\n")], () => {
+  with_files([("a", "one"), ("locked/b", "two"), ("list", old_listing)], () => {
     main_host().edit_disk(disk => { disk.denied = ["locked"] })
     expect run_command("digest -o list {each("locked", "locked/b", "a/b")} a").exit_code == 1
     expect read_file("list") == line_for("a", "one")
@@ -922,24 +924,24 @@ test "a path that can't be followed doesn't stop a listing from being renewed" w
 // errors have a test of their own, below.
 test "a kill or a power cut leaves the old listing or the new" with scenarios {
   heap: List<(Str, [u8])> = [("heap/a", "one"), ("heap/b", "two")]
-  with_files(heap + each([], [("list", "6:16:F:F:F:F  note\n".bytes)]), () => {
+  with_files(heap + each([], [("list", old_listing.bytes)]), () => {
     scenarios.check_all_or_nothing("digest -o list heap", except: [:error])
   })
 }
 
 test "two runs that save to one file leave one whole listing" with scenarios {
-  with_files([("a", "one"), ("b", "two"), ("list", "old\n")], () => {
+  with_files([("a", "one"), ("b", "two"), ("list", old_listing)], () => {
     scenarios.check_concurrent("digest -o list a b", "digest -t -o list b")
   })
 }
 
 test "a run that's stopped while it digests leaves no trace" with scenarios {
-  with_files([("a", "one"), ("list", "old\n")], () => {
+  with_files([("a", "one"), ("list", old_listing)], () => {
     process = start_command("digest -o {each("list", "new")} a -")
     expect process.wait_for_exit(1m) is none
     process.signal(each(:int, :term, :kill))
     expect process.wait_for_exit(1m) is some(code) and code > 128
-    expect read_file("list") == "old\n"
+    expect read_file("list") == old_listing
     main_host().edit_disk(disk => { expect disk.files.size == 2 })
   })
 }
@@ -951,7 +953,7 @@ test "whichever call to the disk fails, the listing is whole and the exit code i
     var failures = List<(Text, Int, Text?)>()
     for good_calls in 0..60 {
       main_host().edit_disk(disk => {
-        disk.write_file("list", "old\n")
+        disk.write_file("list", old_listing)
         disk.failing_calls = [good_calls]
       })
 
@@ -968,11 +970,11 @@ test "whichever call to the disk fails, the listing is whole and the exit code i
     // The last call syncs the folder, when the new listing is already in its place.
     expect failures.pop() == ("list", 3, a + b)
     expected: [(Text, Int, Text?)] = [
-      ("heap", 1, "old\n"),
+      ("heap", 1, old_listing),
       ("heap", 1, a + b),
       ("heap/a", 1, b),
       ("heap/b", 1, a),
-      ("list", 3, "old\n"),
+      ("list", 3, old_listing),
     ]
     expect Set.of(failures) == Set.of(expected)
   })

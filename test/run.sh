@@ -111,7 +111,7 @@ tail -n 1 out > last
 # A listing of several batches is saved as it's printed. A link to it stays, and so does its mode.
 "$PROGRAM" digest many > expected
 mkdir saved
-echo old > saved/list
+"$PROGRAM" digest copy > saved/list
 chmod 600 saved/list
 ln -s saved/list list_link
 expect_exit 0 "$PROGRAM" digest -o list_link many
