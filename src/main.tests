@@ -782,6 +782,14 @@ const old_listing = "6:16:F:F:F:F  note\n"
 // What `seq 1 400` prints.
 fn numbers() -> Text { List.filled_by(400, n => "{n + 1}\n").join("") }
 
+fn edited_numbers() -> Text {
+  numbers().replace("150", "150 edited").replace("350", "350 edited")
+}
+
+fn not_a_listing(line_number: Int) -> Text {
+  "it isn't a listing (line {line_number}: expected a digest, two spaces and a name)"
+}
+
 fn refusal_to_save(name: Str, reason: Str) -> CommandResult {
   CommandResult { exit_code: 3, stderr: "akin: can't save \"{name}\": {reason}\n" }
 }
@@ -876,6 +884,47 @@ test "a full disk leaves the old listing, and outranks a file that can't be read
     expect run_command("digest -o list a missing").exit_code == 3
     expect read_file("list") == old_listing
     main_host().edit_disk(disk => { expect disk.files.size == 2 })
+  })
+}
+
+test "forgetting FILE doesn't destroy a draft" with scenarios {
+  heap: [(Str, [u8])] = [
+    ("heap/draft", numbers()),
+    ("heap/edited", edited_numbers()),
+    ("heap/other", "5000\n"),
+  ]
+  with_files(heap, () => {
+    expect run_command(
+      "digest -o heap/draft {each("heap/edited heap/other", "-")}",
+      input: numbers(),
+    ) == refusal_to_save("heap/draft", not_a_listing(1))
+    expect read_file("heap/draft") == numbers()
+  })
+}
+
+test "a listing that has a note added is kept" with scenarios {
+  notes = line_for("draft", numbers()) + "This is the one to keep.\n"
+  with_files([("notes", notes)], () => {
+    expect run_command("digest -o notes -", input: "5000\n")
+      == refusal_to_save("notes", not_a_listing(2))
+    expect read_file("notes") == notes
+  })
+}
+
+test "a listing in its heap is renewed, unless it's named" with scenarios {
+  heap: [(Str, [u8])] = [
+    ("heap/all.list", line_for("heap/draft", numbers()) + line_for("heap/gone", "5000\n")),
+    ("heap/draft", numbers()),
+    ("heap/edited", edited_numbers()),
+  ]
+  with_files(heap, () => {
+    expect run_command("digest -o heap/all.list heap") == CommandResult {}
+    expect run_command("digest -o heap/all.list heap/draft heap/all.list")
+      == refusal_to_save("heap/all.list", "it's one of the files to be digested")
+    expect read_file("heap/all.list")
+      == line_for("heap/draft", numbers()) + line_for("heap/edited", edited_numbers())
+    expect run_command("group heap/all.list").stdout.lines()
+      == ["Family 1", "     largest       1506  heap/edited", "         95%       1492  heap/draft"]
   })
 }
 
