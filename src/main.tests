@@ -911,6 +911,59 @@ test "a listing that has a note added is kept" with scenarios {
   })
 }
 
+type Damage = nothing | cut | insert(List<u8>) | insert_line(Text) | add_other_kind | windows
+
+fn Damage.applied(self, listing: Str, at: Size) -> List<u8> {
+  (before, after) = (listing.bytes[..at], listing.bytes[at..])
+  match self {
+    :nothing => copy listing.bytes
+    :cut => copy before
+    :insert(bytes) => concat([before, bytes, after])
+    :insert_line(line) => concat([listing, line, "\n", listing])
+    :add_other_kind => concat([listing, old_listing, "text:", old_listing])
+    :windows => concat(["\u{feff}", listing.replace("\n", "\r\n")])
+  }
+}
+
+test "-o replaces just what group accepts as a listing" (
+  damage: Damage,
+  lines: u8,
+  at: u8,
+  is_text: Bool,
+) with scenarios {
+  listing = "{if is_text { "text:" } else { "" }}{old_listing}".repeat(lines % 4)
+  contents = damage.applied(listing, at % (listing.size + 1))
+  with_files([("heap/a", "one"), ("heap/file", contents)], () => {
+    is_listing = run_command("group heap/file").exit_code == 0
+    result = run_command("digest -o heap/file {each("heap/a", "heap")}")
+    if is_listing {
+      expect result == CommandResult {} and read_file("heap/file") == line_for("heap/a", "one")
+    } else {
+      expect result.exit_code == 3 and result.stdout == ""
+      expect result.stderr.starts_with(`akin: can't save "heap/file": it isn't a listing`)
+      expect scenarios.read_file_bytes("heap/file") == contents
+    }
+  })
+}
+
+test "a draft that's put in FILE's place before the save begins is kept" with scenarios {
+  operation = each(1..=80)
+  heap: List<(Str, [u8])> = [("heap/a", "one")]
+  with_files(heap + each([], [("heap/list", old_listing.bytes)]), () => {
+    result = run_during_work("digest -o heap/list heap", operation, () => {
+      is_saving =
+        main_host().edit_disk(disk => disk.files.any((name, _) => name.starts_with("heap/.")))
+      if not is_saving {
+        write_file("heap/list", "a draft\n")
+        write_file("written", "")
+      }
+    }) else return
+
+    expect operation < 80 and result.exit_code is 0 | 3
+    if read_file("written") is not none { expect read_file("heap/list") == "a draft\n" }
+  })
+}
+
 test "a listing in its heap is renewed, unless it's named" with scenarios {
   heap: [(Str, [u8])] = [
     ("heap/all.list", line_for("heap/draft", numbers()) + line_for("heap/gone", "5000\n")),
