@@ -1,11 +1,7 @@
 # Notes
 
 ## Open questions about the spec
-- May `digest -o FILE` replace a FILE that's one of the files to be digested? The ticket says that FILE
-  is replaced if it's there, but `akin digest -o heap/draft heap` would then destroy a draft, against
-  rule 7. So it's refused. The price is that a listing that's kept inside its own heap, as with
-  `akin digest -o heap.list .`, can be saved once but not renewed. Should a FILE that already holds a
-  listing be an exception, and if so, should it have a line in the new one?
+None.
 
 ## Rules that must always hold
 1. Identical files get identical digests of each kind, whatever they're called and however they're read.
@@ -18,7 +14,7 @@
    names it or its folder. That holds even if I save or rename files during the run, within the limits
    in README.md.
 7. My files are only read, and never changed, with or without `--text`. The one file that's written is
-   the FILE of `digest -o`, and never if it's one of the files to be digested.
+   the FILE of `digest -o`, which never replaces a file that holds anything but a listing.
 8. One run of `digest` never makes a file look like a copy of itself, by listing it under two paths.
 9. A fragment never links families. It joins one only if it's similar enough as a whole.
 10. Whether one file that can be judged holds another depends on their pieces, and never on which has
@@ -29,7 +25,7 @@
 13. No verdict, family or fragment ever comes from a digest of text and a digest of bytes together.
 14. The FILE of `digest -o` holds either what it held before or the whole new listing, and never a part
     of one.
-15. With `-o`, an exit code of 0 means that the listing was saved, and has a line for every file.
+15. With `-o`, an exit code of 0 means that the listing was saved, and has a line for every other file.
 16. A file is passed over as another only if the two really are one file.
 
 ## Other rules
@@ -93,6 +89,9 @@
   been replaced, the exit code is 3 and FILE has the whole new listing, which a power cut may undo.
 - If FILE is a symbolic link, the file that it leads to is replaced. A file keeps its permissions. A
   pipe or a device, other than /dev/null, can't be replaced in one step, and so can't be saved to.
-- A FILE that's one of the files to be digested, under any name or as standard input, can't be saved.
-  That's reported before any file is read. A new FILE may be inside the heap, and doesn't list itself.
+- A FILE that exists is replaced only if it's empty, or `group` would accept it as a listing, of either
+  kind. Any other is refused before any file is digested, as is one that can't be read. It's checked
+  again during the save, and refused then if it has stopped being a listing.
+- A FILE that's itself a PATH, under any name or as `-`, is refused even if it's a listing. One that's
+  only below a folder is renewed, and gets no line or note under any name, even a hard link's.
 - `group` counts a repeated line once. One name with two different digests counts as two files.

@@ -68,14 +68,17 @@ works with `--text` too, and `-o -` is standard output.
 | Some files couldn't be read | The listing of the rest | 1 |
 | There were errors and not one digest, as with a mistyped folder | As it was | 1 |
 | It couldn't be saved, as with a missing folder or a full disk | As it was | 3 |
-| FILE is one of the files to be digested | As it was | 3 |
+| FILE holds anything but a listing, as when you forget it in `akin digest -o heap/*` | As it was | 3 |
+| FILE is also a PATH, or is read as `-` | As it was | 3 |
 
-- Keep the listing outside the heap. Inside, it's one of the heap's files, and so can't be renewed.
-- Any other file that you name as FILE is replaced, whatever it holds.
+- FILE is replaced only if it's empty, or `group` would accept it. That's checked before any file is
+  digested, and again once the new listing has been written beside it. A draft that you save as FILE
+  in the moment after that, while the listing is synced and renamed, can't be noticed.
+- A listing may lie inside its heap, as with `akin digest -o heap.list .`. It has no line for itself.
 - The listing waits in memory, so a million files took 400 MB in place of 190 MB. A missing folder or
   a full disk is only noticed at the end.
 - A run that's killed during the save itself may leave a hidden file beside FILE, which the next save
-  removes. If the disk fails just after FILE is replaced, the exit code is 3 though FILE is new.
+  removes, though in a heap that run still lists it. If the disk fails just after FILE is replaced, the exit code is 3 though FILE is new.
 
 ## Working while it runs
 
@@ -201,8 +204,8 @@ claims of Stet's own libraries as given.
   FILE ends up with exactly those lines, and never a part of them, is only tested.
 - With `-o`, the exit code is 0 only if the save succeeded.
 - Nothing is saved if there were errors and not one digest.
-- Before FILE is saved, it's always checked for being one of the files to be digested. That the check
-  recognizes it is only tested.
+- No save begins until FILE has passed two checks: that it isn't a PATH, and that it holds nothing but a
+  listing. That those checks are right, and that the second is made again during the save, are only tested.
 
 **Comparing and grouping**
 
@@ -242,8 +245,11 @@ judged. Reading the listing, and printing each result in the right place, are on
 - That FILE gets exactly the lines that would be printed, and is never left with part of them. The
   tests kill the run and cut the power at each file operation, fail each call to the disk in turn, fill
   the disk, and run two saves at once.
-- Recognizing FILE among the files to be digested: by another path, through either kind of link, as
-  standard input, or in a folder that couldn't be listed.
+- That `-o` replaces just the files that `group` accepts, on listings that are cut or added to at random,
+  and refuses 64 GiB of zeros at once. Recognizing FILE as a PATH or in the heap: by another path,
+  through either kind of link, or as standard input.
+- That each draft gets a line or an error if you work meanwhile, and is passed over only as itself. The
+  tests save, rename or replace files and folders before each file operation of a run.
 - Splitting a listing into lines, accepting every name that `digest` writes, and giving no results
   for a listing that has a malformed line, stops partway through one, or can't be read to its end.
   Other damage isn't noticed, such as the loss of whole lines.
@@ -251,6 +257,7 @@ judged. Reading the listing, and printing each result in the right place, are on
 - The layout of what's printed: `compare` has a line for each pair, with that pair's verdict. In the
   report each file has just one row, under the right heading and with the right numbers. A report on
   text says that it is.
+- That repeated filler doesn't make a whole draft a fragment of its stump, for 100 fillers.
 - That files rank in the order that NOTES.md gives, and that the program finishes, and is fast.
 
 Indexes and arithmetic that aren't proved safe are checked as the program runs, and so is the limit

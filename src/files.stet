@@ -12,6 +12,12 @@ import ./walk
 // A batch is printed before the next is begun, so that a long run shows its results as it goes.
 const batch_size = 4096
 
+// A line that's longer than this is looked at before the rest of it is read.
+const long_line = 64 * 1024
+
+// Only zeros in front of its numbers can make a digest longer than this.
+const max_digest_size = 1000
+
 const byte_order_mark = "\u{feff}"
 
 pub type Outcome = digested(Entry) | failed(io.Error)
@@ -111,7 +117,7 @@ pub fn Alias.check(self, sources: [Source]) {
 
 // Whether the two lead to one file now. Their identities when they were found can't tell, since a
 // file that's saved gives up its inode number to the next. A failure names `source`.
-fn is_same_file(source: Source, other: Source) -> Bool {
+pub fn is_same_file(source: Source, other: Source) -> Bool {
   loop {
     (before, theirs, after) = (
       identity_now(source),
@@ -127,7 +133,7 @@ fn is_same_file(source: Source, other: Source) -> Bool {
 
 fn identity_now(source: Source) -> Identity? { stat_of(source).map(identity_of) }
 
-fn stat_of(source: Source) -> io.Stat? { io.stat(source.path else "/dev/stdin") }
+pub fn stat_of(source: Source) -> io.Stat? { io.stat(source.path else "/dev/stdin") }
 
 // A name says which file a line is for, and stands for the whole of it, where standard input may be
 // just its end. A pipe is listed under whichever comes first.
@@ -140,17 +146,15 @@ fn put_stdin_after_its_name(edit files: List<Found>) {
   if stdin < named { files.insert(named, files.remove(stdin)) }
 }
 
-// Whether there's a file at `path` that's to be digested. `found` is what the `named` sources were
-// expanded to, so it lacks any file in a folder that couldn't be listed.
-pub fn is_input(path: Path, named: [Source], found: [Found]) -> Bool {
-  stat = io.stat(path) else return false
-  if stat.kind is not :file { return false }
-  if found.any(file => file.identity == identity_of(stat)) { return true }
-
-  // A name that can't be followed leads to no file, and mustn't stop the rest from being saved.
-  named.any(
-    source => source.path is some(folder) and (io.is_within(path, folder) catch _ { false })
-  )
+// Drops each name for this file, if it's a regular one.
+pub fn leave_out(edit found: List<Found>, take source: Source) {
+  unwanted = Found.new(source, stat_of(source), place_of(source))
+  if not unwanted.is_regular { return }
+  found.retain(file => {
+    is_suspect = file.identity == unwanted.identity
+      or (file.place is not none and file.place == unwanted.place)
+    not (is_suspect and is_same_file(unwanted.source, file.source))
+  })
 }
 
 // Passes on one outcome for each source, in order.
@@ -233,43 +237,79 @@ fn read_digest(take reader: io.Reader, kind: Kind) -> Digest {
   hasher.digest()
 }
 
-// Blank lines are passed over. Any other line has to be an entry, of the same kind as the first in
-// `entries`. Every line needs its ending, as a name that's cut short may be another file's.
+// Adds the listing's entries, which have to be of the same kind as the first in `entries`.
 pub fn read_listing(source: Source, edit entries: List<Entry>) {
   claim if listing.are_of_one_kind(old entries) { listing.are_of_one_kind(entries) }
 
-  var reader = io.reader_or_stdin(source.path), line_number = 0
+  var lines = ListingReader.new(source)
+  while lines.next_entry(entries.first()?.kind) is some(entry) { entries.push(entry) }
+}
+
+// Fails just if `read_listing` would, but keeps no entry.
+pub fn check_listing(source: Source) {
+  var lines = ListingReader.new(source), kind: Kind? = none
+  while lines.next_entry(kind) is some(entry) { kind = entry.kind }
+}
+
+type ListingReader { name: Text, reader: io.Reader, line_number: Int = 0 }
+
+fn ListingReader.new(source: Source) -> ListingReader {
+  ListingReader { name: source.name, reader: io.reader_or_stdin(source.path) }
+}
+
+// Blank lines are passed over. Any other line has to be an entry, of this kind if there is one.
+// Every line needs its ending, as a name that's cut short may be another file's.
+fn ListingReader.next_entry(edit self, kind: Kind?) -> Entry? {
+  claim if succeeds and result is some(entry) and kind is some(wanted) { entry.kind == wanted }
+
   loop {
-    start = reader.position()
-    bytes = reader.read_until('\n') else return
-    line_number += 1
-
-    var line = bytes.strip_suffix("\r") else bytes[..]
-    if start == 0 { line = line.strip_prefix(byte_order_mark) else line }
-    if not line.is_empty() {
-      entry = parse_line(line, source, line_number)
-      if entries.first() is some(first) and first.kind != entry.kind {
-        message: LogLine = "digests of text and of bytes can't be mixed"
-        fail BadLine { listing: source.name, line_number, message }
-      }
-
-      entries.push(entry)
+    start = @reader.position()
+    @line_number += 1
+    bytes = try @next_line()
+    line = without_marks(bytes, start)
+    entry: Entry? = if line.is_empty() { none } else { @parse(line) }
+    if entry is some(found) and kind is some(wanted) and found.kind != wanted {
+      fail @bad_line("digests of text and of bytes can't be mixed")
     }
 
-    if reader.position() == start + bytes.size {
-      message: LogLine = "the line has no ending, so the listing may have been cut short"
-      fail BadLine { listing: source.name, line_number, message }
+    if @reader.position() == start + bytes.size {
+      fail @bad_line("the line has no ending, so the listing may have been cut short")
+    }
+
+    if entry is not none { return entry }
+  }
+}
+
+// A name may be of any length, but a file that's no listing may have gigabytes and no line ending.
+// So a long line is only read on while it's an entry so far.
+fn ListingReader.next_line(edit self) -> List<u8>? {
+  var limit = long_line
+  loop {
+    return @reader.read_until('\n', limit) catch error {
+      if error.reason is not :too_large or @reader.buffered().size < limit { fail error }
+      so_far = without_marks(@reader.buffered()[..limit].trim_partial_char(), @reader.position())
+      if so_far.count(byte => byte != '0') > max_digest_size { _ = @parse(so_far) }
+      limit *= 2
+      continue
     }
   }
 }
 
-fn parse_line(line: [u8], source: Source, line_number: Int) -> Entry {
+// Drops the CR of a CR LF, and the byte-order mark of a line that starts the listing.
+fn without_marks(bytes: [u8], start: Int) -> [u8] {
+  line = bytes.strip_suffix("\r") else bytes
+  if start == 0 { line.strip_prefix(byte_order_mark) else line } else { line }
+}
+
+fn ListingReader.parse(self, line: [u8]) -> Entry {
   Entry.parse(line) catch error {
-    message = match error {
+    fail @bad_line(match error {
       listing.Problem(problem) => problem.message
       digest.Problem(problem) => problem.message
-    }
-
-    fail BadLine { listing: source.name, line_number, message }
+    })
   }
+}
+
+fn ListingReader.bad_line(self, take message: LogLine) -> BadLine {
+  BadLine { listing: @name, line_number: @line_number, message }
 }

@@ -38,3 +38,15 @@ test "a listing that's cut anywhere gives just whole entries, or is refused" {
     expect read_listing(source, edit found) fails BadLine { .. }
   }
 }
+
+test "a line may be of any length, wherever that divides it" {
+  (mark, ending) = (each("", "\u{feff}"), each("\n", "\r\n"))
+  size = each(long_line, 2 * long_line) - each(0..24)
+  (zeros, name) = each(("", "é".repeat(size / 2) + "x".repeat(size % 2)), ("0".repeat(size), "x"))
+  line = "{zeros}6:16:F:F:F:F  {name}"
+  Fs.files["listing"] = concat([mark, line, ending, line, ending])
+
+  var found = List<Entry>()
+  read_listing(Source { name: "listing", path: "listing" }, edit found)
+  expect found == [Entry.parse(line), Entry.parse(line)]
+}

@@ -1,9 +1,10 @@
 import cli
 import io
 import system
-import ./files { BadLine, Found, Source }
+import ./files { Alias, BadLine, Found, Source }
 import ./judge { Percent }
 import ./listing { Entry, Kind }
+import ./output
 import ./report
 
 // Files are only read, but for a listing that's saved in one step, whatever the limits in
@@ -12,9 +13,10 @@ claim never uses files except [files.read, io.save_with]
 claim never uses io.save_with except [save]
 claim never uses save except [save_digests]
 
-// Only the FILE of `digest -o` is ever written, and not if it was found to be an input.
+// Only the FILE of `digest -o` is ever written, and only once it has passed both checks.
 claim before io.save_with(path, _, _) {
-  last files.is_input(path, _, _) returned false
+  last output.check_replaceable(path, _) returned _
+    and (any output.check_not_named(file, _) returned _ { file.path == path })
     and any cli.read<Command>(_, _, _, _, _) returned command {
       command is :digest(_, digesting) and digesting.output?.path() == path
     }
@@ -97,26 +99,51 @@ fn save_digests(paths: Paths, kind: Kind, file: cli.File) -> u8 {
     io.report never called or any files.pass_on(outcome, _) returned _ { outcome is :digested(_) }
   }
 
-  var exit_code: u8 = 0, lines = List<u8>()
-  found = find_files(paths, edit exit_code)
-  is_input = files.is_input(file.path(), paths.map(path => source_of(path)), found) catch error {
-    return report_unsaved(file, "{error.reason}")
+  var exit_code: u8 = 0
+  listed = Source { name: file.text(), path: file.path() }
+  {
+    output.check_not_named(listed, paths.map(path => source_of(path)))
+    output.check_replaceable(file.path(), file.text())
+    var found = find_files(paths, edit exit_code)
+    files.leave_out(edit found, listed)
+    lines = collect_lines(found, kind, edit exit_code)
+    if exit_code == 0 or not lines.is_empty() { save(file, lines) }
+  } catch error {
+    return report_unsaved(file, match error {
+      output.Refusal(refusal) => refusal.reason
+      io.Error(failure) => "{failure.reason}"
+    })
   }
-
-  if is_input {
-    return report_unsaved(file, "it's one of the files to be digested")
-  }
-
-  add_lines(found, kind, edit exit_code, line => lines.extend(line))
-  if exit_code != 0 and lines.is_empty() { return exit_code }
-
-  save(file.path(), lines) catch error { return report_unsaved(file, "{error.reason}") }
 
   exit_code
 }
 
-// Unlike io.save, this refuses a device, which could be left with part of the listing.
-fn save(path: Path, lines: [u8]) { io.save_with(path, add => add(lines)) }
+fn collect_lines(take found: List<Found>, kind: Kind, edit exit_code: u8) -> List<u8> {
+  claim exit_code == if io.report called { some_files_unread } else { old exit_code }
+  claim files.digest_each returned _
+  claim every files.pass_on(outcome, _) returned _ {
+    if outcome is :digested(entry) { result.contains(entry.line()) }
+  }
+
+  claim if exit_code == 0 {
+    every files.pass_on(outcome, _) returned _ { outcome is :digested(_) }
+  }
+
+  claim result.is_empty() or any files.pass_on(outcome, _) returned _ { outcome is :digested(_) }
+
+  var lines = List<u8>()
+  add_lines(found, kind, edit exit_code, line => lines.extend(line))
+  lines
+}
+
+// Unlike io.save, this refuses a device, which could be left with part of the listing. The file is
+// checked again as late as it can be, since a draft may have been saved there during the run.
+fn save(file: cli.File, lines: [u8]) {
+  io.save_with(file.path(), add => {
+    add(lines)
+    output.check_replaceable(file.path(), file.text())
+  })
+}
 
 // Returns each file that the paths lead to, and reports what can't be examined.
 fn find_files(paths: Paths, edit exit_code: u8) -> List<Found> {
@@ -139,16 +166,29 @@ fn find_files(paths: Paths, edit exit_code: u8) -> List<Found> {
 
 // Passes on the line for each file, or reports why it has none.
 fn add_lines<E>(take found: List<Found>, kind: Kind, edit exit_code: u8, add: fn([u8]) fails E) {
+  (sources, aliases) = pass_over_repeats(found, edit exit_code)
+  files.digest_each(sources, kind, outcome => match outcome {
+    :digested(entry) => add(entry.line())
+    :failed(error) => exit_code = report_unread(error)
+  })
+
+  check_aliases(aliases, sources, edit exit_code)
+}
+
+fn pass_over_repeats(take found: List<Found>, edit exit_code: u8) -> (List<Source>, List<Alias>) {
+  claim exit_code == if io.report called { some_files_unread } else { old exit_code }
+
   (sources, aliases) = files.without_repeats(found, error => { exit_code = report_unread(error) })
   for alias in aliases {
     (name, first) = (quoted(alias.source.name), quoted(sources[alias.first].name))
     Log.line("akin: {name}: passed over, as it's the same file as {first}")
   }
 
-  files.digest_each(sources, kind, outcome => match outcome {
-    :digested(entry) => add(entry.line())
-    :failed(error) => exit_code = report_unread(error)
-  })
+  (sources, aliases)
+}
+
+fn check_aliases(aliases: [Alias], sources: [Source], edit exit_code: u8) {
+  claim exit_code == if io.report called { some_files_unread } else { old exit_code }
 
   for alias in aliases {
     alias.check(sources) catch error { exit_code = report_unread(error) }

@@ -983,10 +983,12 @@ test "a listing in its heap is renewed, unless it's named" with scenarios {
 
 test "-o never replaces a file that's to be digested" with scenarios {
   file = each("heap/old/draft", "./heap/old/../old/draft")
-  paths = each("heap", ".", "heap/a heap/old/draft", "heap/a ./heap/old/")
+  (paths, reason): (Str, Text) = each(
+    (each("heap", ".", "heap/a ./heap/old/"), not_a_listing(1)),
+    ("heap/a heap/old/draft", "it's one of the files to be digested"),
+  )
   with_files([("heap/a", "one"), ("heap/old/draft", "two")], () => {
-    expect run_command("digest {each("", "-t")} -o {file} {paths}")
-      == refusal_to_save(file, "it's one of the files to be digested")
+    expect run_command("digest {each("", "-t")} -o {file} {paths}") == refusal_to_save(file, reason)
     expect read_file("heap/old/draft") == "two"
   })
 }
@@ -1004,13 +1006,33 @@ test "whichever call to the disk fails, -o doesn't replace a file in the heap" w
   })
 }
 
-test "a listing can be created in its heap, but is then one of its files" with scenarios {
+test "a listing in its heap has no line or note under any name, though a copy has" with scenarios {
+  (file, paths) = (each("heap/list", "link", "heap/twin"), each("heap", "heap heap/"))
+  contents = each("", old_listing)
+  with_files([("heap/copy", contents), ("heap/list", contents)], () => {
+    on_host(() => {
+      file_details.make_hard_link("heap/list", "heap/twin")
+      file_details.make_symlink("heap/list", "link")
+    })
+
+    result = run_command("digest -o {file} {paths}")
+    expect result.exit_code == 0 and not result.stderr.contains("akin:")
+    expect read_file(file.replace("link", "heap/list")) == line_for("heap/copy", contents)
+  })
+}
+
+test "a listing can be created in its heap, and then renewed" with scenarios {
   with_files([("heap/a", "one")], () => {
-    expect run_command("digest -o heap/list heap") == CommandResult {}
-    expect read_file("heap/list") == line_for("heap/a", "one")
-    expect run_command("digest -o heap/list heap")
-      == refusal_to_save("heap/list", "it's one of the files to be digested")
-    expect run_command("digest -o heap/list heap/a") == CommandResult {}
+    for paths in ["heap", "heap", "heap/a"] {
+      expect run_command("digest -o heap/list {paths}") == CommandResult {}
+      expect read_file("heap/list") == line_for("heap/a", "one")
+    }
+  })
+}
+
+test "a FILE is refused before standard input is read" with scenarios {
+  with_files([("heap/draft", "one")], () => {
+    expect start_command("digest -o {each("heap/draft", "heap")} -").wait_for_exit(1m) == 3
   })
 }
 

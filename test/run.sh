@@ -85,10 +85,44 @@ cat copy | "$PROGRAM" digest - copy | diff expected -
 for file in tree/sub/file folder_link/file file_link hard_link "$PWD/tree/sub/file"; do
   for path in $ways -; do
     expect_exit 3 "$PROGRAM" digest -o "$file" heap "$path" < tree/sub/file
-    expect_text err "\"$file\": it's one of the files to be digested"
+    if [ -d "$path" ]; then why="it isn't a listing"; else why="it's one of the files to be digested"; fi
+    expect_text err "\"$file\": $why"
     cmp copy "$file"
   done
 done
+
+# Nor any other draft, however oddly it's named.
+for file in hard_link hard_link/ hard_link/. missing/../hard_link tree/../hard_link /dev/stdin; do
+  expect_exit 3 "$PROGRAM" digest -o "$file" heap < hard_link
+  cmp copy hard_link
+done
+
+# Nor a listing that's a PATH or standard input. But one that's just in the heap is renewed.
+mkdir kept
+cp copy kept/draft
+"$PROGRAM" digest kept > expected
+"$PROGRAM" digest copy | tee old_listing > kept/list
+ln kept/list kept/twin
+ln -s kept/list kept_link
+for path in kept/list kept/twin kept_link /dev/stdin -; do
+  expect_exit 3 "$PROGRAM" digest -o kept/list kept "$path" < kept/list
+  expect_text err "it's one of the files to be digested"
+  cmp old_listing kept/list
+done
+expect_exit 0 "$PROGRAM" digest -o kept_link kept
+diff expected kept/list
+
+# 64 GiB with no line ending are refused at once, even if they begin like a listing.
+for start in '' '6:16:F:F:F:F  note\n' '6:16:F:F:F:F  note'; do
+  printf "$start" > zeros
+  truncate -s 64G zeros
+  expect_exit 3 timeout 5 "$PROGRAM" digest -o zeros copy
+  expect_text err "it isn't a listing"
+  expect_exit 2 timeout 5 "$PROGRAM" group zeros
+done
+rm zeros
+
+expect_exit 0 "$PROGRAM" digest -o /dev/null copy /dev/null - < /dev/null
 
 # A name needn't be UTF-8.
 mkdir odd
