@@ -91,12 +91,15 @@ pub fn find(catalog: Catalog) -> List<Fragment> {
     if catalog.is_original(file) { as_fragment(catalog, lengths, u32(file)) } else { none }
   })
 
-  List
-    .filled_by(
-      searched.size,
-      file => like_its_original(catalog, u32(file), searched[catalog.copies.original[file]]),
-    )
-    .filter_map(found => found)
+  sources = List.filled_by(searched.size, file => {
+    like_its_original(catalog, u32(file), searched[catalog.copies.original[file]])
+  })
+
+  // Copy or not, each file now has the answer that trying every pair would give it.
+  spec files = catalog.judged
+  prove sources
+    == range_list(0, files.size).map(part => closest(first_holders(files, part, files.size)))
+  sources.filter_map(found => found)
 }
 
 // A copy is a fragment of the file that its original is.
@@ -136,18 +139,11 @@ fn Lengths.new(files: [Entry], postings: [Posting]) -> Lengths {
   of_file = parallel.map(files, entry => length_of(entry.digest))
   var stretch = List.filled(postings.size, u32(1))
   for start in reverse 0..postings.size {
-    invariant stretch.size == postings.size
-    invariant every at in start..postings.size {
-      is_stretch(of_file, postings, at, at + stretch[at])
-    }
-
     first = postings[start]
     var end = start + 1
     while postings.get(end) is some(next)
         and next.run == first.run
         and of_file[next.file].is_at_most(of_file[first.file]) {
-      invariant is_stretch(of_file, postings, start, end)
-
       end += stretch[end]
     }
 
@@ -275,9 +271,6 @@ fn look_in_copies(catalog: Catalog, part: FileId, original: FileId, edit rivals:
     invariant are_holders(files, part, rivals)
     invariant every rival in rivals { (old rivals).has(rival) or wholes[..done].has(rival.whole) }
     invariant every at in 0..done { is_decided(rivals, wholes[at]) }
-    invariant every each: Int {
-      if is_decided(old rivals, each) { is_decided(rivals, each) }
-    }
 
     if is_too_late(rivals, whole) { break }
     admit(edit rivals, Fragment { ..found, whole })

@@ -126,17 +126,6 @@ proof fn copies_are_relatives(a: Entry, b: Entry, min_similarity: Percent) {
   distance.is_a_distance(a.digest.signatures[0], b.digest.signatures[0])
 }
 
-proof fn copies_have_the_same_relatives(
-  a: Entry,
-  b: Entry,
-  c: Entry,
-  d: Entry,
-  min_similarity: Percent,
-) {
-  require have_same_pieces(a.digest, c.digest), have_same_pieces(b.digest, d.digest)
-  claim are_relatives(a, b, min_similarity) == are_relatives(c, d, min_similarity)
-}
-
 // It's enough to keep related originals together, and each copy with its original.
 proof fn copies_follow_originals(catalog: Catalog, labels: [Size], min_similarity: Percent) {
   spec files = catalog.judged
@@ -161,13 +150,6 @@ proof fn copies_follow_originals(catalog: Catalog, labels: [Size], min_similarit
       if are_relatives(files[a], files[b], min_similarity) { labels[a] == labels[b] }
     }
   } by {
-    copies_have_the_same_relatives(
-      files[a],
-      files[b],
-      files[original[a]],
-      files[original[b]],
-      min_similarity,
-    )
     relatives_are_mutual(files[original[a]], files[original[b]], min_similarity)
   }
 }

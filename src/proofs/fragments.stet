@@ -64,8 +64,6 @@ proof fn copies_hold_alike(catalog: Catalog, part: FileId) {
   spec files = catalog.judged
   claim every whole, first in catalog.copies.original {
     found_in(files, part, whole)?.share_found == found_in(files, part, first)?.share_found
-  } by {
-    only_pieces_count(files, part, u32(whole), files, part, first)
   }
 }
 
