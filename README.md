@@ -75,8 +75,8 @@ works with `--text` too, and `-o -` is standard output.
   digested, and again once the new listing has been written beside it. A draft that you save as FILE
   in the moment after that, while the listing is synced and renamed, can't be noticed.
 - A listing may lie inside its heap, as with `akin digest -o heap.list .`. It has no line for itself.
-- The listing waits in memory, so a million files took 400 MB in place of 190 MB. A missing folder or
-  a full disk is only noticed at the end.
+- The listing waits in memory, on top of the 260 MB that a million files take. A missing folder or a
+  full disk is only noticed at the end.
 - A run that's killed during the save itself may leave a hidden file beside FILE, which the next save
   removes, though in a heap that run still lists it. If the disk fails just after FILE is replaced, the exit code is 3 though FILE is new.
 
@@ -176,8 +176,8 @@ and `cat`. It follows that one that has lost whole lines still looks complete, s
 On four cores, a plain `digest` reads over 600 MB a second on each, with a file to a core. `group` takes a
 second or two for 100,000 digests, and under 20 s and 3.3 GB for a million, if only relatives have
 text in common. Exact copies are compared just once, however many there are. But different files that
-share a passage, such as a licence or a letterhead, have to be compared pair by pair. So 125,000 system and source files took 40 s, and 20,000 letters with one letterhead
-took 110 s.
+share a passage, such as a licence or a letterhead, have to be compared pair by pair. So 125,000
+system and source files took 40 s, and 20,000 letters with one letterhead took 110 s.
 
 ## What's proved
 

@@ -1,5 +1,8 @@
 # Reviews
 
+The six bugs below have since been fixed, and so has leaving out FILE, the first review's second point
+for the owner. Filler can still hide a stump, as README.md says.
+
 ## 2027-01-07, second review, at 755f9c4
 
 Four more bugs. The code is as it was at the first review, below, so its two are still open too. All of
