@@ -14,7 +14,8 @@ other files. It only reads your files, and writes none but a listing that you as
 | `akin group [LISTING...]` | The families, the likely fragments, and the files that can't be judged |
 | `akin compare [LISTING...]` | A verdict on every pair: a percentage, `incomparable`, or `too short or repetitive` |
 
-A listing is what `digest` printed or saved. With none, standard input is read. The exit code is 1 if
+A listing is what `digest` printed or saved. With none, standard input is read. `group` counts a
+repeated line once. `digest` goes on after a file that it can't read. The exit code is 1 if
 some file couldn't be digested, 2 for a bad command line or listing, and 3 if output was lost or
 couldn't be saved.
 
@@ -78,7 +79,8 @@ works with `--text` too, and `-o -` is standard output.
 - The listing waits in memory, on top of the 260 MB that a million files take. A missing folder or a
   full disk is only noticed at the end.
 - A run that's killed during the save itself may leave a hidden file beside FILE, which the next save
-  removes, though in a heap that run still lists it. If the disk fails just after FILE is replaced, the exit code is 3 though FILE is new.
+  removes, though in a heap that run still lists it. If the disk fails just after FILE is replaced,
+  the exit code is 3 though FILE is new, and a power cut may then undo the save.
 
 ## Working while it runs
 
