@@ -6,7 +6,7 @@ import unix
 import server/scenarios {
   CommandResult, main_host, read_file, run_command, start_command, write_file,
 }
-import ./samples { digest_of, edited, prose, repeated, utf16_bytes }
+import ./samples { digest_of, edited, prose, repeated, seq, utf16_bytes }
 
 fn with_files(contents: [(Str, [u8])], scene: fn()) {
   scenarios.run(main, autostart: false, files: contents, scene)
@@ -26,7 +26,7 @@ test "a file has the same digest under any name, and on standard input" with sce
 
 test "standard input isn't split between two readers" with scenarios {
   with_files([], () => {
-    result = run_command("digest - -", input: "one")
+    result = run_command("digest - -", input: each("one", "one\n"))
     expect result.exit_code == 2 and result.stdout == ""
     expect result.stderr.contains("standard input can only be read once")
   })
@@ -47,6 +47,27 @@ test "a file that's reached by two paths isn't its own relative" with scenarios 
     expect digests.exit_code == 0
     expect digests.stderr
       == `akin: "./heap/only": passed over, as it's the same file as "heap/only"` + "\n"
+  })
+}
+
+test "a folder's files come in order of their whole names, and once each" with scenarios {
+  heap: [(Str, [u8])] = [
+    ("heap/z", seq(1, 150)),
+    ("heap/.hidden", ""),
+    (`heap/old/back\slash`, "one\n"),
+    ("heap/old-draft", seq(2, 150)),
+    ("heap/B side", "two\n"),
+  ]
+  with_files(heap, () => {
+    result = run_command("digest heap/ ./heap/z")
+    expect result.exit_code == 0 and result.stderr.contains("passed over")
+    expect result.stdout.lines() == [
+      "0:16::::  heap/.hidden",
+      "4:16:B:B:B:B  heap/B side",
+      "490:16:zTrDEtCSBcGDDTtLBp808WcHCW5:1yCvTMLB87W5:dDB87W5:dDB8E  heap/old-draft",
+      `4:16:Z:Z:Z:Z  heap/old/back\x5cslash`,
+      "492:16:68EtCSBcGDDTtLBp808WcHCW5:68CvTMLB87W5:TDB87W5:TDB8E  heap/z",
+    ]
   })
 }
 
@@ -332,6 +353,45 @@ test "compare gives a verdict on each pair, from all of its listings" with scena
   })
 }
 
+const two_drafts = "900:16:ABCDEFGHIJKLMNOPQRSTU:::  draft\r\n\r\n700:16:ABCDEFGHIJKLMN:::  cut\r\n"
+const draft_again = "900:16:ABCDEFGHIJKLMNOPQRSTU:::  draft\n9:256:A:::  crumb\n"
+
+test "compare counts a repeated line each time" with scenarios {
+  verdicts: [Str] = [
+    "66%\tdraft\tcut",
+    "100%\tdraft\tdraft",
+    "incomparable\tdraft\tcrumb",
+    "66%\tcut\tdraft",
+    "incomparable\tcut\tcrumb",
+    "incomparable\tdraft\tcrumb",
+  ]
+  with_files([("first", two_drafts)], () => {
+    expect run_command("compare first -", input: draft_again)
+      == CommandResult { stdout: verdicts.join("\n") + "\n" }
+  })
+}
+
+test "group counts a repeated line once, and a name with two digests twice" with scenarios {
+  expected = """
+    Family 1
+         largest        900  draft
+             85%        880  draft
+             66%        700  cut
+
+    Likely fragments
+         100% of        700  cut
+           is in        900  draft
+
+    Too short to judge
+                          9  crumb
+
+    """
+  with_files([("first", two_drafts)], () => {
+    input = draft_again + "880:16:ABCDEFGHIJKLMNOPQRxyz:::  draft\n"
+    expect run_command("group first -", input: input) == CommandResult { stdout: expected }
+  })
+}
+
 test "a listing that's damaged or missing stops the command" with scenarios {
   with_files([("list", "9:16:A:A:A:A  a\n9:16:A:A:A:A  b\n9:16:A:A")], () => {
     command = each("compare", "group")
@@ -352,7 +412,7 @@ test "a listing that's damaged or missing stops the command" with scenarios {
 
 test "a listing that stops in the middle of a name is refused" with scenarios {
   with_files([], () => {
-    input = "400:16:ABCDEFGHIJKL:::  draft\n400:16:ABCDEFGHIJKM:::  letter2\n".trim_suffix("2\n")
+    input = "400:16:ABCDEFGHIJKL:::  draft\n400:16:ABCDEFGHIJKM:::  {each("lett", "letter")}"
     expect run_command(each("compare", "group"), input: input) == CommandResult {
       exit_code: 2,
       stderr: "akin: -: line 2: the line has no ending, so the listing may have been cut short\n",
@@ -433,6 +493,58 @@ test "the threshold can be set, to a percentage" with scenarios {
     expect run_command("group list --min-similarity 51").stdout.starts_with("In no family\n")
     expect run_command("group list -m 101").exit_code == 2
     expect run_command("group", input: "") == CommandResult {}
+  })
+}
+
+test "a lower threshold links a rewritten file, but not a stranger" with scenarios {
+  listing = """
+    9000:256:abcdefghijkl:::  large
+    3000:64:ABCDEFGHIJKL::abcdefghijkl:  middle
+    1000:16:0123456789+/::ABCDEFGHIJKL:  small
+    400:16:mnopqrstuvwxyzMNOPQR:::  letter
+    390:16:mnopqrSTUVWXYZ012345:::  rewritten
+    380:16:mnopq+/abcdefghijklA:::  stranger
+
+    """
+  expected = """
+    Family 1
+         largest       9000  large
+            100%       3000  middle
+    incomparable       1000  small
+
+    Family 2
+         largest        400  letter
+             30%        390  rewritten
+
+    In no family
+                        380  stranger
+
+    """
+  with_files([], () => {
+    expect run_command("group --min-similarity 30", input: listing)
+      == CommandResult { stdout: expected }
+  })
+}
+
+test "sixteen copies outrank a closer source, whatever the threshold" with scenarios {
+  names = List.filled_by(16, n => "copy{n.zero_pad(2)}")
+  listing = names.map(name => "500:16:ABCDEFGHIJKLMxOPQRST:::  {name}\n").join("")
+    + "400:16:ABCDEFGHIJKLMNOPQRST:::  source\n300:16:0CDEFGHIJKLMNO0:::  part\n"
+  family = "Family 1\n     largest        500  copy00\n"
+    + names[1..].map(name => "        100%        500  {name}\n").join("")
+  rest = """
+    In no family
+                        400  source
+                        300  part
+
+    Likely fragments
+          92% of        300  part
+           is in        500  copy00
+
+    """
+  with_files([], () => {
+    expect run_command("group -m 100", input: listing)
+      == CommandResult { stdout: family + "\n" + rest }
   })
 }
 
@@ -779,8 +891,7 @@ test "a character is whole even if a read ends inside it" with scenarios {
 
 const old_listing = "6:16:F:F:F:F  note\n"
 
-// What `seq 1 400` prints.
-fn numbers() -> Text { List.filled_by(400, n => "{n + 1}\n").join("") }
+fn numbers() -> Text { seq(1, 400) }
 
 fn edited_numbers() -> Text {
   numbers().replace("150", "150 edited").replace("350", "350 edited")
@@ -1033,6 +1144,14 @@ test "a listing can be created in its heap, and then renewed" with scenarios {
 test "a FILE is refused before standard input is read" with scenarios {
   with_files([("heap/draft", "one")], () => {
     expect start_command("digest -o {each("heap/draft", "heap")} -").wait_for_exit(1m) == 3
+  })
+}
+
+test "a folder is refused as FILE before any PATH is looked at" with scenarios {
+  with_files([("heap/note", "hello\n")], () => {
+    expect run_command("digest -o heap missing") == refusal_to_save("heap", "it's a folder")
+    expect read_file("heap/note") == "hello\n"
+    main_host().edit_disk(disk => { expect disk.files.size == 1 })
   })
 }
 

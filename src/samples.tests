@@ -22,6 +22,11 @@ pub fn edited(seed: Int, original: [u8], edits: Int) -> List<u8> {
   contents
 }
 
+// What `seq` prints, which is one number on each line.
+pub fn seq(first: Int, last: Int) -> Text {
+  List.filled_by(last - first + 1, at => "{first + at}\n").join("")
+}
+
 pub fn repeated(pattern: [u8], size: Size) -> List<u8> {
   List.filled_by(size, at => pattern[at % pattern.size])
 }
