@@ -1,9 +1,11 @@
 import cli
 import io
 import system
-import ./files { Alias, BadLine, Found, Source }
+import ./digester
+import ./finder { Alias, Found, Source }
 import ./judge { Percent }
 import ./listing { Entry, Kind }
+import ./listing_reader { BadLine }
 import ./output
 import ./report
 
@@ -57,9 +59,9 @@ fn print_digests(paths: Paths, kind: Kind) -> u8 {
   claim (result == 0) == (io.report never called)
 
   // Success means that every outcome was passed on, and that each one was a digest.
-  claim if result == 0 { files.digest_each returned _ }
+  claim if result == 0 { digester.digest_each returned _ }
   claim if result == 0 {
-    every files.pass_on(outcome, _) returned _ { outcome is :digested(_) }
+    every digester.pass_on(outcome, _) returned _ { outcome is :digested(_) }
   }
 
   var exit_code: u8 = 0
@@ -80,23 +82,24 @@ fn save_digests(paths: Paths, kind: Kind, file: cli.File) -> u8 {
   // Success means that the listing was saved, and that every outcome was a digest.
   claim if result == 0 { io.save_with returned _ }
   claim if result == 0 {
-    every files.pass_on(outcome, _) returned _ { outcome is :digested(_) }
+    every digester.pass_on(outcome, _) returned _ { outcome is :digested(_) }
   }
 
   // It's saved once, when every outcome is in.
   claim io.save_with.calls.size <= 1
-  claim before io.save_with(_, _, _) { files.digest_each returned _ }
+  claim before io.save_with(_, _, _) { digester.digest_each returned _ }
 
   // What's saved has the line of every digest.
   claim before save(_, saved) {
-    every files.pass_on(outcome, _) returned _ {
+    every digester.pass_on(outcome, _) returned _ {
       if outcome is :digested(entry) { saved.contains(entry.line()) }
     }
   }
 
   // Errors alone never wipe a listing.
   claim before io.save_with(_, _, _) {
-    io.report never called or any files.pass_on(outcome, _) returned _ { outcome is :digested(_) }
+    io.report never called
+      or any digester.pass_on(outcome, _) returned _ { outcome is :digested(_) }
   }
 
   var exit_code: u8 = 0
@@ -105,7 +108,7 @@ fn save_digests(paths: Paths, kind: Kind, file: cli.File) -> u8 {
     output.check_not_named(listed, paths.map(path => source_of(path)))
     output.check_replaceable(file.path(), file.text())
     var found = find_files(paths, edit exit_code)
-    files.leave_out(edit found, listed)
+    finder.leave_out(edit found, listed)
     lines = collect_lines(found, kind, edit exit_code)
     if exit_code == 0 or not lines.is_empty() { save(file, lines) }
   } catch error {
@@ -120,16 +123,16 @@ fn save_digests(paths: Paths, kind: Kind, file: cli.File) -> u8 {
 
 fn collect_lines(take found: List<Found>, kind: Kind, edit exit_code: u8) -> List<u8> {
   claim exit_code == if io.report called { some_files_unread } else { old exit_code }
-  claim files.digest_each returned _
-  claim every files.pass_on(outcome, _) returned _ {
+  claim digester.digest_each returned _
+  claim every digester.pass_on(outcome, _) returned _ {
     if outcome is :digested(entry) { result.contains(entry.line()) }
   }
 
   claim if exit_code == 0 {
-    every files.pass_on(outcome, _) returned _ { outcome is :digested(_) }
+    every digester.pass_on(outcome, _) returned _ { outcome is :digested(_) }
   }
 
-  claim result.is_empty() or any files.pass_on(outcome, _) returned _ { outcome is :digested(_) }
+  claim result.is_empty() or any digester.pass_on(outcome, _) returned _ { outcome is :digested(_) }
 
   var lines = List<u8>()
   add_lines(found, kind, edit exit_code, line => lines.extend(line))
@@ -151,7 +154,7 @@ fn find_files(paths: Paths, edit exit_code: u8) -> List<Found> {
 
   var found = List<Found>()
   for path in paths {
-    expanded = files.expand(source_of(path), error => {
+    expanded = finder.expand(source_of(path), error => {
       exit_code = report_unread(error)
     }) catch error {
       exit_code = report_unread(error)
@@ -167,7 +170,7 @@ fn find_files(paths: Paths, edit exit_code: u8) -> List<Found> {
 // Passes on the line for each file, or reports why it has none.
 fn add_lines<E>(take found: List<Found>, kind: Kind, edit exit_code: u8, add: fn([u8]) fails E) {
   (sources, aliases) = pass_over_repeats(found, edit exit_code)
-  files.digest_each(sources, kind, outcome => match outcome {
+  digester.digest_each(sources, kind, outcome => match outcome {
     :digested(entry) => add(entry.line())
     :failed(error) => exit_code = report_unread(error)
   })
@@ -178,7 +181,7 @@ fn add_lines<E>(take found: List<Found>, kind: Kind, edit exit_code: u8, add: fn
 fn pass_over_repeats(take found: List<Found>, edit exit_code: u8) -> (List<Source>, List<Alias>) {
   claim exit_code == if io.report called { some_files_unread } else { old exit_code }
 
-  (sources, aliases) = files.without_repeats(found, error => { exit_code = report_unread(error) })
+  (sources, aliases) = finder.without_repeats(found, error => { exit_code = report_unread(error) })
   for alias in aliases {
     (name, first) = (quoted(alias.source.name), quoted(sources[alias.first].name))
     Log.line("akin: {name}: passed over, as it's the same file as {first}")
@@ -219,7 +222,7 @@ fn read_listings(listings: Listings) -> List<Entry>? {
   var entries = List<Entry>(), sources = listings.map(path => source_of(path))
   if sources.is_empty() { sources.push(Source { name: "-", path: none }) }
   for source in sources {
-    files.read_listing(source, edit entries) catch error {
+    listing_reader.read_listing(source, edit entries) catch error {
       match error {
         BadLine(bad) => Log.line(
           "akin: {system.unquoted_line(bad.listing)}: line {bad.line_number}: {bad.message}"

@@ -1,15 +1,16 @@
 // Decides whether the FILE of `digest -o` may be replaced.
 import io
-import ./files { BadLine, Source }
+import ./finder { Source }
+import ./listing_reader { BadLine }
 
 pub data Refusal { reason: LogLine }
 
 // Refuses a file that's one of the `named` sources, under any name.
 pub fn check_not_named(file: Source, named: [Source]) {
-  if files.stat_of(file)?.kind != :file { return }
+  if finder.stat_of(file)?.kind != :file { return }
 
   // A name that can't be followed leads to no file, and mustn't stop the rest from being saved.
-  if named.any(source => files.is_same_file(file, source) catch _ { false }) {
+  if named.any(source => finder.is_same_file(file, source) catch _ { false }) {
     fail Refusal { reason: "it's one of the files to be digested" }
   }
 }
@@ -25,7 +26,7 @@ pub fn check_replaceable(path: Path, name: Str) {
     }
 
     if stat.size == 0 { return }
-    files.check_listing(Source { name, path }) catch BadLine(bad) {
+    listing_reader.check_listing(Source { name, path }) catch BadLine(bad) {
       fail Refusal { reason: "it isn't a listing (line {bad.line_number}: {bad.message})" }
     }
 
