@@ -3,7 +3,7 @@ import cores
 import io
 import system
 import ./digest { Digest }
-import ./finder { Source }
+import ./source { Source }
 import ./hasher { Hasher, is_digest_of }
 import ./listing { Entry, Kind }
 import ./text { Extractor }

@@ -1,7 +1,7 @@
 // Reads the entries of a listing, and says which line is at fault if it's damaged.
 import io
 import ./digest
-import ./finder { Source }
+import ./source { Source }
 import ./listing { Entry, Kind }
 
 // A line that's longer than this is looked at before the rest of it is read.

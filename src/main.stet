@@ -2,7 +2,9 @@ import cli
 import io
 import system
 import ./digester
-import ./finder { Alias, Found, Source }
+import ./aliasing { Alias }
+import ./finder { Found }
+import ./source { Source }
 import ./judge { Percent }
 import ./listing { Entry, Kind }
 import ./listing_reader { BadLine }
@@ -108,7 +110,7 @@ fn save_digests(paths: Paths, kind: Kind, file: cli.File) -> u8 {
     output.check_not_named(listed, paths.map(path => source_of(path)))
     output.check_replaceable(file.path(), file.text())
     var found = find_files(paths, edit exit_code)
-    finder.leave_out(edit found, listed)
+    aliasing.leave_out(edit found, listed)
     lines = collect_lines(found, kind, edit exit_code)
     if exit_code == 0 or not lines.is_empty() { save(file, lines) }
   } catch error {
@@ -169,7 +171,7 @@ fn find_files(paths: Paths, edit exit_code: u8) -> List<Found> {
 
 // Passes on the line for each file, or reports why it has none.
 fn add_lines<E>(take found: List<Found>, kind: Kind, edit exit_code: u8, add: fn([u8]) fails E) {
-  (sources, aliases) = pass_over_repeats(found, edit exit_code)
+  (sources, aliases) = pass_over_aliases(found, edit exit_code)
   digester.digest_each(sources, kind, outcome => match outcome {
     :digested(entry) => add(entry.line())
     :failed(error) => exit_code = report_unread(error)
@@ -178,10 +180,10 @@ fn add_lines<E>(take found: List<Found>, kind: Kind, edit exit_code: u8, add: fn
   check_aliases(aliases, sources, edit exit_code)
 }
 
-fn pass_over_repeats(take found: List<Found>, edit exit_code: u8) -> (List<Source>, List<Alias>) {
+fn pass_over_aliases(take found: List<Found>, edit exit_code: u8) -> (List<Source>, List<Alias>) {
   claim exit_code == if io.report called { some_files_unread } else { old exit_code }
 
-  (sources, aliases) = finder.without_repeats(found, error => { exit_code = report_unread(error) })
+  (sources, aliases) = aliasing.one_name_each(found, error => { exit_code = report_unread(error) })
   for alias in aliases {
     (name, first) = (quoted(alias.source.name), quoted(sources[alias.first].name))
     Log.line("akin: {name}: passed over, as it's the same file as {first}")

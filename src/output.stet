@@ -1,16 +1,16 @@
 // Decides whether the FILE of `digest -o` may be replaced.
 import io
-import ./finder { Source }
+import ./source { Source }
 import ./listing_reader { BadLine }
 
 pub data Refusal { reason: LogLine }
 
 // Refuses a file that's one of the `named` sources, under any name.
 pub fn check_not_named(file: Source, named: [Source]) {
-  if finder.stat_of(file)?.kind != :file { return }
+  if file.stat()?.kind != :file { return }
 
   // A name that can't be followed leads to no file, and mustn't stop the rest from being saved.
-  if named.any(source => finder.is_same_file(file, source) catch _ { false }) {
+  if named.any(source => file.is_same_file(source) catch _ { false }) {
     fail Refusal { reason: "it's one of the files to be digested" }
   }
 }
