@@ -7,7 +7,7 @@ import ./listing { Entry, Kind }
 // A line that's longer than this is looked at before the rest of it is read.
 const long_line = 64 * 1024
 
-// Only zeros in front of its numbers can make a digest longer than this.
+// A digest is never longer than this, unless its numbers have leading zeros.
 const max_digest_size = 1000
 
 const byte_order_mark = "\u{feff}"
@@ -65,11 +65,18 @@ fn ListingReader.next_line(edit self) -> List<u8>? {
     return @reader.read_until('\n', limit) catch error {
       if error.reason is not :too_large or @reader.buffered().size < limit { fail error }
       so_far = without_marks(@reader.buffered()[..limit].trim_partial_char(), @reader.position())
-      if so_far.count(byte => byte != '0') > max_digest_size { _ = @parse(so_far) }
+      if reaches_the_name(so_far) { _ = @parse(so_far) }
       limit *= 2
       continue
     }
   }
+}
+
+// Whether this much of a good line would include all of its digest and some of its name, and so
+// would parse. Its length can't tell, since a number may have any amount of leading zeros. So only
+// the bytes that can't be such zeros are counted.
+fn reaches_the_name(line_so_far: [u8]) -> Bool {
+  line_so_far.count(byte => byte != '0') > max_digest_size
 }
 
 // Drops the CR of a CR LF, and the byte-order mark of a line that starts the listing.
