@@ -15,9 +15,24 @@ fn Found.new(take source: Source, stat: io.Stat?, place: u64?) -> Found {
 // Returns the source itself, even if it's a folder.
 pub fn examine(take source: Source) -> Found { Found.new(source, source.stat(), place_of(source)) }
 
+// Returns each file that the sources lead to, and passes on the error for what can't be examined.
+pub fn find(named: [Source], on_failure: fn(io.Error)) -> List<Found> {
+  var found = List<Found>()
+  for source in named {
+    expanded = expand(source, on_failure) catch error {
+      on_failure(error)
+      continue
+    }
+
+    found.append(expanded)
+  }
+
+  found
+}
+
 // Returns the source itself, or if it's a folder, all the regular files below it. Links, pipes and
 // devices in a folder are passed over, since reading one could repeat a file or never end.
-pub fn expand(take source: Source, on_failure: fn(io.Error)) -> List<Found> {
+fn expand(take source: Source, on_failure: fn(io.Error)) -> List<Found> {
   stat = source.stat()
   place = place_of(source)
   if source.path is some(path) and stat?.kind == :folder {

@@ -2,6 +2,7 @@
 import file_details
 import io
 import sim
+import system
 import unix
 import server/scenarios {
   CommandResult, main_host, read_file, run_command, start_command, write_file,
