@@ -1,7 +1,7 @@
 // What can be told about files from their digests.
 import ./digest { Digest, Signature, Symbol, signature_count }
 import ./distance
-import ./runs { run_at, run_count, runs_of }
+import ./runs { count_repeats, repeats_in, run_count, run_length }
 
 // With fewer pieces than this, a large heap would have matches by chance.
 const min_pieces = 12
@@ -38,12 +38,7 @@ pub fn doubt_about(digest: Digest) -> Doubt? {
 fn is_telling(signature: Signature) -> Bool {
   claim result == has_variety(signature)
 
-  var runs = runs_of(signature)
-  prove runs == range_list(0, run_count(signature)).map(at => run_at(signature, at))
-  count = runs.size
-  runs.sort()
-  runs.dedup()
-  signature.size >= min_pieces and 3 * runs.size >= 2 * count
+  signature.size >= min_pieces and 3 * count_repeats(signature) <= signature.size - run_length + 1
 }
 
 pub spec fn can_be_judged(digest: Digest) -> Bool {
@@ -54,8 +49,7 @@ pub spec fn can_be_judged(digest: Digest) -> Bool {
 spec fn has_variety(signature: [Symbol]) -> Bool {
   opaque
 
-  runs = range_list(0, run_count(signature)).map(at => run_at(signature, at))
-  signature.size >= 12 and 3 * (runs.size - runs.sorted().deduped().size) <= runs.size
+  signature.size >= 12 and 3 * repeats_in(signature) <= run_count(signature)
 }
 
 pub fn compare(a: Digest, b: Digest) -> Verdict {

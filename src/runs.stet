@@ -1,4 +1,6 @@
 // A run is five symbols in a row. Unrelated files hardly ever share one, and relatives share many.
+part proofs/runs
+
 import ./digest { Signature, Symbol, symbol_bits }
 
 pub const run_length = 5
@@ -37,19 +39,13 @@ pub spec fn run_at(signature: [Symbol], at: Int) -> Run {
 pub fn count_repeats(signature: Signature) -> Size {
   claim result == repeats_in(signature)
 
-  var seen = Set<Run>(), repeats = 0
-  seen.reserve(signature.size)
-  for at, run in runs_of(signature) {
-    invariant every each: Run {
-      seen.has(each) == any earlier in 0..at { run_at(signature, earlier) == each }
-    }
-
-    invariant repeats == range_list(0, at).count(each => is_repeat(signature, each))
-
-    if not seen.add(run) { repeats += 1 }
-  }
-
-  repeats
+  // On so few runs, sorting is quicker than a Set.
+  var runs = runs_of(signature)
+  count = runs.size
+  runs.sort()
+  runs.dedup()
+  proof the_rest_are_repeats(signature, runs)
+  count - runs.size
 }
 
 // A repeat is a run that came earlier in the signature.
