@@ -102,55 +102,63 @@ pub fn find(catalog: Catalog) -> List<Fragment> {
   sources.filter_map(found => found)
 }
 
-// A copy is a fragment of the file that its original is.
-fn like_its_original(catalog: Catalog, part: FileId, originals: Fragment?) -> Fragment? {
+// A copy is a fragment of the file that its original is. `for_original` is what was found for that.
+fn like_its_original(catalog: Catalog, part: FileId, for_original: Fragment?) -> Fragment? {
   spec files = catalog.judged
   proved require part < files.size
-    and originals == closest(first_holders(files, catalog.copies.original[part], files.size))
+    and for_original == closest(first_holders(files, catalog.copies.original[part], files.size))
   claim result == closest(first_holders(files, part, files.size))
 
   proof copies_have_the_same_holders(files, part, catalog.copies.original[part], files.size)
-  Fragment { ..try originals, part }
+  Fragment { ..try for_original, part }
 }
 
-// A file's pieces less its repeats, at its finest level. It's small, so that all of them stay
-// cached.
-data Length { level: u8, pieces: u8 }
+// A file's finest level, and its pieces there less its repeats. It's small, so that all of them
+// stay cached.
+data Length { level: u8, net_pieces: u8 }
 
 fn length_of(digest: Digest) -> Length {
   claim is_length_of(result, digest)
 
   finest = digest.signatures[0]
-  Length { level: u8(digest.level), pieces: u8(finest.size - count_repeats(finest)) }
+  Length { level: u8(digest.level), net_pieces: u8(finest.size - count_repeats(finest)) }
 }
 
 fn Length.is_at_most(self, other: Length) -> Bool {
-  @level == other.level and @pieces <= other.pieces
+  @level == other.level and @net_pieces <= other.net_pieces
 }
 
+// Whether a file of this length is long enough to hold the part, which must have its piece size.
+fn Length.has_room_for(self, part: Digest) -> Bool {
+  @net_pieces >= fewest_to_hold(part.signatures[Int(@level) - part.level].size)
+}
+
+// A fragment has at most three quarters as many pieces as its source.
+fn fewest_to_hold(pieces: Size) -> Int { (4 * pieces).ceil_div(3) }
+
 // The index goes by all of a file's pieces, so it also offers files that are too short. For each
-// posting, `stretch` counts those in a row that begin with it and are no longer, so that a search
-// can pass over them in one step.
-type Lengths { of_file: List<Length>, stretch: List<u32> }
+// posting, `skip_ahead` counts those in a row that begin with it and are no longer, so that a
+// search can pass over them in one step.
+type Lengths { of_file: List<Length>, skip_ahead: List<u32> }
 
 fn Lengths.new(files: [Entry], postings: [Posting]) -> Lengths {
   claim result.fit(files, postings)
 
   of_file = parallel.map(files, entry => length_of(entry.digest))
-  var stretch = List.filled(postings.size, u32(1))
+  var skip_ahead = List.filled(postings.size, u32(1))
   for start in reverse 0..postings.size {
     first = postings[start]
     var end = start + 1
     while postings.get(end) is some(next)
         and next.run == first.run
         and of_file[next.file].is_at_most(of_file[first.file]) {
-      end += stretch[end]
+      end += skip_ahead[end]
     }
 
-    stretch[start] = u32(end - start)
+    skip_ahead[start] = u32(end - start)
   }
 
-  Lengths { of_file, stretch }
+  Lengths { of_file, skip_ahead }
 }
 
 fn as_fragment(catalog: Catalog, lengths: Lengths, part: FileId) -> Fragment? {
@@ -188,8 +196,8 @@ fn as_fragment(catalog: Catalog, lengths: Lengths, part: FileId) -> Fragment? {
         break
       }
 
-      if lengths.of_file[whole].pieces < length_needed(catalog, part, whole) {
-        at += lengths.stretch[at]
+      if not lengths.of_file[whole].has_room_for(catalog.judged[part].digest) {
+        at += lengths.skip_ahead[at]
         continue
       }
 
@@ -222,16 +230,10 @@ fn possible_holders(catalog: Catalog, part: FileId) -> List<Span> {
     }
   }
 
-  catalog.candidates(part, pieces => counts_of_a_whole(pieces))
-}
-
-fn counts_of_a_whole(pieces: Size) -> PieceCounts {
-  PieceCounts { fewest: (4 * pieces).ceil_div(3), most: max_pieces }
-}
-
-fn length_needed(catalog: Catalog, part: FileId, whole: FileId) -> Int {
-  (small, large) = (catalog.judged[part].digest, catalog.judged[whole].digest)
-  counts_of_a_whole(small.signatures[large.level - small.level].size).fewest
+  catalog.candidates(part, pieces => PieceCounts {
+    fewest: fewest_to_hold(pieces),
+    most: max_pieces,
+  })
 }
 
 fn look_in(catalog: Catalog, part: FileId, whole: FileId) -> Fragment? {

@@ -2,17 +2,19 @@ part of fragments
 
 spec fn is_length_of(length: Length, digest: Digest) -> Bool {
   length.level == digest.level
-    and length.pieces == digest.signatures[0].size - repeats_in(digest.signatures[0])
+    and length.net_pieces == digest.signatures[0].size - repeats_in(digest.signatures[0])
 }
 
 spec fn Lengths.fit(self, files: [Entry], postings: [Posting]) -> Bool {
   @of_file.size == files.size
-    and @stretch.size == postings.size
+    and @skip_ahead.size == postings.size
     and (every file, entry in files { is_length_of(@of_file[file], entry.digest) })
-    and every at in 0..postings.size { is_stretch(@of_file, postings, at, at + @stretch[at]) }
+    and every at in 0..postings.size {
+      can_skip_ahead(@of_file, postings, at, at + @skip_ahead[at])
+    }
 }
 
-spec fn is_stretch(lengths: [Length], postings: [Posting], start: Int, end: Int) -> Bool {
+spec fn can_skip_ahead(lengths: [Length], postings: [Posting], start: Int, end: Int) -> Bool {
   0 <= start < end <= postings.size and every at in start + 1..end {
     lengths.get(postings[at].file) is some(length)
       and lengths.get(postings[start].file) is some(first)
