@@ -72,7 +72,7 @@ fn rank(edit entries: List<Entry>) {
   }
 
   prove every entry in entries { (old entries).has(entry) }
-  proof ranked_without_repeats(entries)
+  proof ranked_when_deduped(entries)
   entries.dedup()
 }
 

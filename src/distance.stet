@@ -38,44 +38,45 @@ pub spec fn distance_within(part: [Symbol], whole: [Symbol]) -> Int {
   best_up_to(part, whole, :best_stretch, whole.size)
 }
 
-type Span = whole | best_stretch
+// What the pattern is matched against: all of the text, or whichever stretch of it is closest.
+type Target = whole | best_stretch
 
 // The textbook table, which has the distance from the first `row` symbols of the pattern to the
 // first `column` of the text. For a best stretch, skipping the start of the text is free.
-spec fn cell(pattern: [Symbol], text: [Symbol], span: Span, row: Int, column: Int) -> Int {
+spec fn cell(pattern: [Symbol], text: [Symbol], target: Target, row: Int, column: Int) -> Int {
   decreases row + column
   require row >= 0, column >= 0
   claim result >= 0
 
   if row == 0 {
-    return if span is :whole { column } else { 0 }
+    return if target is :whole { column } else { 0 }
   }
 
   if column == 0 { return row }
   is_match = row <= pattern.size and column <= text.size and pattern[row - 1] == text[column - 1]
-  replaced = cell(pattern, text, span, row - 1, column - 1) + if is_match { 0 } else { 1 }
-  deleted = cell(pattern, text, span, row - 1, column) + 1
-  inserted = cell(pattern, text, span, row, column - 1) + 1
+  replaced = cell(pattern, text, target, row - 1, column - 1) + if is_match { 0 } else { 1 }
+  deleted = cell(pattern, text, target, row - 1, column) + 1
+  inserted = cell(pattern, text, target, row, column - 1) + 1
   min(replaced, min(deleted, inserted))
 }
 
 // The least cell in the bottom row, up to this column.
-spec fn best_up_to(pattern: [Symbol], text: [Symbol], span: Span, column: Int) -> Int {
+spec fn best_up_to(pattern: [Symbol], text: [Symbol], target: Target, column: Int) -> Int {
   require column >= 0
 
-  here = cell(pattern, text, span, pattern.size, column)
-  if column == 0 { here } else { min(best_up_to(pattern, text, span, column - 1), here) }
+  here = cell(pattern, text, target, pattern.size, column)
+  if column == 0 { here } else { min(best_up_to(pattern, text, target, column - 1), here) }
 }
 
-fn align(pattern: Signature, text: Signature, span: Span) -> Int {
+fn align(pattern: Signature, text: Signature, target: Target) -> Int {
   claim result
-    == if span is :whole { edit_distance(pattern, text) } else { distance_within(pattern, text) }
+    == if target is :whole { edit_distance(pattern, text) } else { distance_within(pattern, text) }
 
   match pattern.size {
-    0 => if span is :whole { text.size } else { 0 }
-    1..=64 => align_in_words<1>(pattern, text, span)
-    65..=128 => align_in_words<2>(pattern, text, span)
-    else => align_in_words<3>(pattern, text, span)
+    0 => if target is :whole { text.size } else { 0 }
+    1..=64 => align_in_words<1>(pattern, text, target)
+    65..=128 => align_in_words<2>(pattern, text, target)
+    else => align_in_words<3>(pattern, text, target)
   }
 }
 
@@ -84,10 +85,10 @@ fn align(pattern: Signature, text: Signature, span: Span) -> Int {
 data Changes { more: u64, less: u64 }
 
 // The table has a row for each symbol of the pattern, and a column for each symbol of the text.
-simd fn align_in_words<words>(pattern: [Symbol], text: [Symbol], span: Span) -> Int {
+simd fn align_in_words<words>(pattern: [Symbol], text: [Symbol], target: Target) -> Int {
   require 64 * (words - 1) < pattern.size <= 64 * words
   claim result
-    == if span is :whole { edit_distance(pattern, text) } else { distance_within(pattern, text) }
+    == if target is :whole { edit_distance(pattern, text) } else { distance_within(pattern, text) }
 
   var rows_with = [[u64(0); words]; symbol_count]
   for row, symbol in pattern {
@@ -107,30 +108,35 @@ simd fn align_in_words<words>(pattern: [Symbol], text: [Symbol], span: Span) -> 
 
   for column, symbol in text {
     invariant every word in 0..words {
-      is_column(from_above[word], pattern, text, span, 64 * word, column)
+      is_column(from_above[word], pattern, text, target, 64 * word, column)
     }
 
-    invariant bottom == cell(pattern, text, span, pattern.size, column)
-    invariant best == best_up_to(pattern, text, span, column)
+    invariant bottom == cell(pattern, text, target, pattern.size, column)
+    invariant best == best_up_to(pattern, text, target, column)
 
     // The top row counts the text that's skipped, which is free if a stretch may start anywhere.
-    var carry = Changes { more: if span is :whole { 1 } else { 0 }, less: 0 }
+    var carry = Changes { more: if target is :whole { 1 } else { 0 }, less: 0 }
     for word in 0..words {
       invariant every each in 0..word {
-        is_column(from_above[each], pattern, text, span, 64 * each, column + 1)
+        is_column(from_above[each], pattern, text, target, 64 * each, column + 1)
       }
 
       // The carry is the change along the row above this word.
-      invariant is_carry(carry, across(pattern, text, span, 64 * word, column))
-      invariant bottom
-        == cell(pattern, text, span, pattern.size, if word == words { column + 1 } else { column })
+      invariant is_carry(carry, across(pattern, text, target, 64 * word, column))
+      invariant bottom == cell(
+        pattern,
+        text,
+        target,
+        pattern.size,
+        if word == words { column + 1 } else { column },
+      )
 
       matches = rows_with[Int(symbol)][word]
       (next, from_left) = next_column(from_above[word], matches, carry)
       proof follows_the_table(
         pattern,
         text,
-        span,
+        target,
         64 * word,
         column,
         from_above[word],
@@ -140,7 +146,7 @@ simd fn align_in_words<words>(pattern: [Symbol], text: [Symbol], span: Span) -> 
         from_left,
       )
       if word == words - 1 {
-        prove change(from_left, last_row) == across(pattern, text, span, pattern.size, column)
+        prove change(from_left, last_row) == across(pattern, text, target, pattern.size, column)
         bottom += Int((from_left.more >> last_row) & 1) - Int((from_left.less >> last_row) & 1)
       }
 
@@ -151,7 +157,7 @@ simd fn align_in_words<words>(pattern: [Symbol], text: [Symbol], span: Span) -> 
     best = min(best, bottom)
   }
 
-  if span is :whole { bottom } else { best }
+  if target is :whole { bottom } else { best }
 }
 
 // Returns how the next column's cells differ from those above them, and from those to their left.

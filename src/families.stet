@@ -208,22 +208,22 @@ fn first_relative(catalog: Catalog, file: Size, min_similarity: Percent) -> File
   none
 }
 
-// Each file's family after the first round. For each posting, `stretch` counts those in a row that
-// end with it and are for one family, so that a search can pass over them in one step.
-type KnownFamilies { labels: List<Size>, stretch: List<u32> }
+// Each file's family after the first round. For each posting, `skip_back` counts those in a row
+// that end with it and are for one family, so that a search can pass over them in one step.
+type KnownFamilies { labels: List<Size>, skip_back: List<u32> }
 
 fn KnownFamilies.new(postings: [Posting], take labels: List<Size>) -> KnownFamilies {
   claim result.labels == old labels and result.fits(postings)
 
-  var stretch = List.filled(postings.size, u32(1))
+  var skip_back = List.filled(postings.size, u32(1))
   for at in 1..postings.size {
     (before, here) = (postings[at - 1], postings[at])
     if before.run == here.run and labels[before.file] == labels[here.file] {
-      stretch[at] = stretch[at - 1] + 1
+      skip_back[at] = skip_back[at - 1] + 1
     }
   }
 
-  KnownFamilies { labels, stretch }
+  KnownFamilies { labels, skip_back }
 }
 
 // Returns a relative of higher rank from each other known family that has one.
@@ -258,7 +258,7 @@ fn relatives_elsewhere(
 
       other = postings[at].file
       if joined.has(known.labels[other]) {
-        at -= known.stretch[at]
+        at -= known.skip_back[at]
         continue
       }
 

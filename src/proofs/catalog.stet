@@ -11,13 +11,13 @@ proof fn can_be_sorted(entries: [Entry]) {
   claim is_strict_weak_order(entries, (a, b) => outranks(a, b))
 }
 
-proof fn ranked_without_repeats(entries: [Entry]) {
+proof fn ranked_when_deduped(entries: [Entry]) {
   require every at in 1..entries.size { not outranks(entries[at], entries[at - 1]) }
   claim is_ranked(entries.deduped())
 
   if entries.size > 0 {
     earlier = entries[..entries.size - 1]
-    ranked_without_repeats(earlier)
+    ranked_when_deduped(earlier)
     next = entries[entries.size - 1]
     kept = earlier.deduped()
     if kept.last() is some(last) and last != next {

@@ -59,22 +59,22 @@ spec fn is_column(
   changes: Changes,
   pattern: [Symbol],
   text: [Symbol],
-  span: Span,
+  target: Target,
   top: Int,
   column: Int,
 ) -> Bool {
   top >= 0 and column >= 0 and changes.more & changes.less == 0 and every bit in 0..64 {
     change(changes, bit)
-      == cell(pattern, text, span, top + bit + 1, column)
-        - cell(pattern, text, span, top + bit, column)
+      == cell(pattern, text, target, top + bit + 1, column)
+        - cell(pattern, text, target, top + bit, column)
   }
 }
 
 // The change along a row, from this column to the next.
-spec fn across(pattern: [Symbol], text: [Symbol], span: Span, row: Int, column: Int) -> Int {
+spec fn across(pattern: [Symbol], text: [Symbol], target: Target, row: Int, column: Int) -> Int {
   require row >= 0, column >= 0
 
-  cell(pattern, text, span, row, column + 1) - cell(pattern, text, span, row, column)
+  cell(pattern, text, target, row, column + 1) - cell(pattern, text, target, row, column)
 }
 
 spec fn is_carry(carry: Changes, amount: Int) -> Bool {
@@ -99,7 +99,7 @@ spec fn is_next_cell(
 proof fn follows_the_table(
   pattern: [Symbol],
   text: [Symbol],
-  span: Span,
+  target: Target,
   top: Int,
   column: Int,
   from_above: Changes,
@@ -109,25 +109,25 @@ proof fn follows_the_table(
   from_left: Changes,
 ) {
   require top >= 0, 0 <= column < text.size
-  require is_column(from_above, pattern, text, span, top, column)
+  require is_column(from_above, pattern, text, target, top, column)
   require marks_rows(matches, pattern, Int(text[column]), top, pattern.size)
-  require is_carry(carry, across(pattern, text, span, top, column))
+  require is_carry(carry, across(pattern, text, target, top, column))
   require next.more & next.less == 0 and from_left.more & from_left.less == 0
   require every bit in 0..64 {
     is_next_cell(from_above, matches, carry, next, from_left, bit)
   }
 
-  claim is_column(next, pattern, text, span, top, column + 1)
+  claim is_column(next, pattern, text, target, top, column + 1)
   claim every bit in 0..64 {
-    change(from_left, bit) == across(pattern, text, span, top + bit + 1, column)
+    change(from_left, bit) == across(pattern, text, target, top + bit + 1, column)
   }
 
   claim is_carry(
     Changes { more: from_left.more >> 63, less: from_left.less >> 63 },
-    across(pattern, text, span, top + 64, column),
+    across(pattern, text, target, top + 64, column),
   )
 
   prove every bit in 0..64 {
-    change(from_left, bit) == across(pattern, text, span, top + bit + 1, column)
+    change(from_left, bit) == across(pattern, text, target, top + bit + 1, column)
   }
 }

@@ -42,11 +42,11 @@ spec fn are_tried(postings: [Posting], start: Int, end: Int, tried: Set<FileId>)
 }
 
 spec fn KnownFamilies.fits(self, postings: [Posting]) -> Bool {
-  @stretch.size == postings.size
-    and every at in 0..postings.size { is_stretch(postings, @labels, at, @stretch[at]) }
+  @skip_back.size == postings.size
+    and every at in 0..postings.size { can_skip_back(postings, @labels, at, @skip_back[at]) }
 }
 
-spec fn is_stretch(postings: [Posting], labels: [Size], last: Int, size: Int) -> Bool {
+spec fn can_skip_back(postings: [Posting], labels: [Size], last: Int, size: Int) -> Bool {
   0 <= last < postings.size and 1 <= size <= last + 1 and every at in last + 1 - size..last {
     labels.get(postings[at].file) == labels.get(postings[last].file)
   }
