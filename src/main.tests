@@ -146,6 +146,24 @@ test "a message escapes a name just once" with scenarios {
   })
 }
 
+fn blamed_in(message: Str) -> Text {
+  message.split('"').get(1) else panic("an error names its file")
+}
+
+// Runs the command with its first call to the disk failing, then its second, and so on, and passes
+// on each result. The last run is the one that makes too few calls to meet its failure.
+fn fail_each_disk_call(command: Str, check: fn(CommandResult)) {
+  var good_calls = 0
+  loop {
+    main_host().edit_disk(disk => { disk.failing_calls = [good_calls] })
+    result = run_command(command)
+    unmet = main_host().edit_disk(disk => replace(edit disk.failing_calls, []))
+    check(result)
+    if not unmet.is_empty() { return }
+    good_calls += 1
+  }
+}
+
 // The large file takes several reads, so some of these calls fail when part of it has been hashed.
 test "whichever call to the disk fails, a file has its whole digest or an error" with scenarios {
   (large, small) = (prose(1, 30_000), prose(2, 300))
@@ -159,18 +177,14 @@ test "whichever call to the disk fails, a file has its whole digest or an error"
   )
   with_files([("heap/large", large), ("heap/small", small)], () => {
     var failures = Set<(Text, Text)>()
-    for good_calls in 0..100 {
-      main_host().edit_disk(disk => { disk.failing_calls = [good_calls] })
-      result = run_command("{command} heap")
+    fail_each_disk_call("{command} heap", result => {
       if result.exit_code == 0 {
         expect result == CommandResult { stdout: large_line + small_line }
-        continue
+      } else {
+        expect result.exit_code == 1 and result.stderr.lines().size == 1
+        failures.add((blamed_in(result.stderr), result.stdout))
       }
-
-      expect result.exit_code == 1 and result.stderr.lines().size == 1
-      name = result.stderr.split('"').get(1) else panic("an error names its file")
-      failures.add((name, result.stdout))
-    }
+    })
 
     // The folder is blamed if it can't be listed, or checked for changes afterwards.
     expected: [(Text, Text)] = [
@@ -183,9 +197,13 @@ test "whichever call to the disk fails, a file has its whole digest or an error"
   })
 }
 
-// Runs the command, and does the work just before its nth file operation. It's none if there are
-// fewer.
-fn run_during_work(command: Str, operation: Int, work: concurrent fn()) -> CommandResult? {
+// Every run that's worked on makes fewer file operations than this.
+const max_operations = 80
+
+// Runs the command, and does the work just before one of its file operations. The test is repeated
+// for each of those, and the result is none in the repeats that are left over.
+fn run_during_work(command: Str, work: concurrent fn()) -> CommandResult? {
+  operation = each(1..=max_operations)
   (result, worked) = sim.pause_at_file_operation(
     operation,
     1m,
@@ -196,7 +214,9 @@ fn run_during_work(command: Str, operation: Int, work: concurrent fn()) -> Comma
     },
   )
 
-  if worked is none { none } else { result }
+  if worked is none { return none }
+  expect operation < max_operations
+  result
 }
 
 fn on_host(work: fn() fails io.Error) {
@@ -207,25 +227,21 @@ fn rename(from: Path, to: Path) { on_host(() => io.rename(from, to)) }
 
 // As an editor does, this gives a file a new inode, and the next one the number that it had.
 test "a draft that's saved during a run isn't passed over as another" with scenarios {
-  operation = each(1..=40)
   contents: [(Str, [u8])] = [("heap/a", "one"), ("heap/z", "other")]
   scenarios.run(main_with_inodes_by_size, autostart: false, files: contents, () => {
-    result = run_during_work("digest heap", operation, () => {
+    result = run_during_work("digest heap", () => {
       write_file("heap/a", "one!")
       write_file("heap/z", "two")
     }) else return
 
-    expect operation < 40 and not result.stderr.contains("passed over")
+    expect not result.stderr.contains("passed over")
     expect result.stdout.contains("  heap/z\n") or result.exit_code == 1
   })
 }
 
 test "a folder that's renamed during a run isn't left out in silence" with scenarios {
-  operation = each(1..=40)
   with_files([("heap/a", "one"), ("heap/old/draft", "two")], () => {
-    result = run_during_work("digest heap", operation, () => rename("heap/old", "heap/renamed"))
-      else return
-    expect operation < 40
+    result = run_during_work("digest heap", () => rename("heap/old", "heap/renamed")) else return
     expect result.stdout.contains("/draft\n")
       or (result.exit_code == 1 and result.stderr.contains(`"heap/old`))
   })
@@ -271,7 +287,7 @@ fn blames(message: Str, file: Str) -> Bool {
 
 test "whatever is done to the heap, and whenever, each draft has a line or an error"
     with scenarios {
-  (work, output, operation) = (each(Work.all), each("", "-o list"), each(1..=70))
+  (work, output) = (each(Work.all), each("", "-o list"))
   heap: [(Str, [u8])] = [
     ("heap/a", "a"),
     ("heap/old/deep/note", "nn"),
@@ -279,8 +295,7 @@ test "whatever is done to the heap, and whenever, each draft has a line or an er
     ("heap/z", "zzzz"),
   ]
   scenarios.run(main_with_inodes_by_size, autostart: false, files: heap, () => {
-    result = run_during_work("digest {output} heap", operation, () => work.do()) else return
-    expect operation < 70
+    result = run_during_work("digest {output} heap", () => work.do()) else return
 
     // Only the link gives a draft a second name.
     notes = result.stderr.lines().filter(message => message.contains("passed over"))
@@ -302,28 +317,19 @@ test "whatever is done to the heap, and whenever, each draft has a line or an er
 
 test "a draft that's reached twice has one line, whenever it's saved" with scenarios {
   paths = each("heap ./heap", "heap heap", "heap/a heap", "heap link", "link heap/a")
-  operation = each(1..=60)
   with_files([("heap/a", "old")], () => {
     on_host(() => file_details.make_symlink("heap/a", "link"))
-    result = run_during_work(
-      "digest {paths}",
-      operation,
-      () => on_host(() => io.save("heap/a", "new")),
-    ) else return
-    expect operation < 60 and result.exit_code == 0 and result.stdout.lines().size == 1
+    result =
+      run_during_work("digest {paths}", () => on_host(() => io.save("heap/a", "new"))) else return
+    expect result.exit_code == 0 and result.stdout.lines().size == 1
   })
 }
 
 test "a hard link isn't lost when its file is saved under its other name" with scenarios {
-  operation = each(1..=50)
   with_files([("heap/a", "old")], () => {
     on_host(() => file_details.make_hard_link("heap/a", "heap/z"))
-    result = run_during_work(
-      "digest heap",
-      operation,
-      () => on_host(() => io.save("heap/a", "new")),
-    ) else return
-    expect operation < 50
+    result =
+      run_during_work("digest heap", () => on_host(() => io.save("heap/a", "new"))) else return
     expect result.stdout.contains(digest_of("old").text())
       or (result.exit_code == 1 and result.stderr.lines().any(message => blames(message, "heap/z")))
   })
@@ -428,17 +434,13 @@ test "a listing that can't be read to its end gives no results" with scenarios {
   with_files([("list", listing)], () => {
     whole = run_command("{command} list")
     expect whole.exit_code == 0 and whole.stdout.ends_with("c\n")
-    var failures = 0
-    while failures < 100 {
-      main_host().edit_disk(disk => { disk.failing_calls = [failures] })
-      result = run_command("{command} list")
-      if result == whole { break }
+    var results = List<CommandResult>()
+    fail_each_disk_call("{command} list", result => results.push(result))
+    expect results.pop() == whole and results.size >= 4
+    for result in results {
       expect result
         == CommandResult { exit_code: 2, stderr: "akin: \"list\": the system reported an error\n" }
-      failures += 1
     }
-
-    expect 4 <= failures < 100
   })
 }
 
@@ -1059,10 +1061,9 @@ test "-o replaces just what group accepts as a listing" (
 }
 
 test "a draft that's put in FILE's place before the save begins is kept" with scenarios {
-  operation = each(1..=80)
   heap: List<(Str, [u8])> = [("heap/a", "one")]
   with_files(heap + each([], [("heap/list", old_listing.bytes)]), () => {
-    result = run_during_work("digest -o heap/list heap", operation, () => {
+    result = run_during_work("digest -o heap/list heap", () => {
       is_saving =
         main_host().edit_disk(disk => disk.files.any((name, _) => name.starts_with("heap/.")))
       if not is_saving {
@@ -1071,7 +1072,7 @@ test "a draft that's put in FILE's place before the save begins is kept" with sc
       }
     }) else return
 
-    expect operation < 80 and result.exit_code is 0 | 3
+    expect result.exit_code is 0 | 3
     if read_file("written") is not none { expect read_file("heap/list") == "a draft\n" }
   })
 }
@@ -1105,16 +1106,11 @@ test "-o never replaces a file that's to be digested" with scenarios {
   })
 }
 
-test "whichever call to the disk fails, -o doesn't replace a file in the heap" with scenarios {
+test "whichever call to the disk fails, -o doesn't replace a draft in the heap" with scenarios {
   with_files([("heap/a", "one"), ("heap/old/draft", "two")], () => {
-    for good_calls in 0..60 {
-      main_host().edit_disk(disk => { disk.failing_calls = [good_calls] })
-      expect run_command("digest -o heap/old/draft heap").exit_code == 3
-      expect read_file("heap/old/draft") == "two"
-    }
-
-    // The last run made too few calls to meet its failure, so each call has been tried.
-    main_host().edit_disk(disk => { expect not disk.failing_calls.is_empty() })
+    fail_each_disk_call("digest -o heap/old/draft heap", result => {
+      expect result.exit_code == 3 and read_file("heap/old/draft") == "two"
+    })
   })
 }
 
@@ -1193,23 +1189,17 @@ test "a run that's stopped while it digests leaves no trace" with scenarios {
 test "whichever call to the disk fails, the listing is whole and the exit code is true"
     with scenarios {
   (a, b) = (line_for("heap/a", "one"), line_for("heap/b", "two"))
-  with_files([("heap/a", "one"), ("heap/b", "two")], () => {
+  with_files([("heap/a", "one"), ("heap/b", "two"), ("list", old_listing)], () => {
     var failures = List<(Text, Int, Text?)>()
-    for good_calls in 0..60 {
-      main_host().edit_disk(disk => {
-        disk.write_file("list", old_listing)
-        disk.failing_calls = [good_calls]
-      })
-
-      result = run_command("digest -o list heap")
-      main_host().edit_disk(disk => { disk.failing_calls = [] })
+    fail_each_disk_call("digest -o list heap", result => {
       if result.exit_code == 0 {
         expect result == CommandResult {} and read_file("list") == a + b
       } else {
-        blamed = result.stderr.split('"').get(1) else panic("an error names its file")
-        failures.push((blamed, result.exit_code, read_file("list")))
+        failures.push((blamed_in(result.stderr), result.exit_code, read_file("list")))
       }
-    }
+
+      write_file("list", old_listing)
+    })
 
     // The last call syncs the folder, when the new listing is already in its place.
     expect failures.pop() == ("list", 3, a + b)
