@@ -225,33 +225,12 @@ fn on_host(work: fn() fails io.Error) {
 
 fn rename(from: Path, to: Path) { on_host(() => io.rename(from, to)) }
 
-// As an editor does, this gives a file a new inode, and the next one the number that it had.
-test "a draft that's saved during a run isn't passed over as another" with scenarios {
-  contents: [(Str, [u8])] = [("heap/a", "one"), ("heap/z", "other")]
-  scenarios.run(main_with_inodes_by_size, autostart: false, files: contents, () => {
-    result = run_during_work("digest heap", () => {
-      write_file("heap/a", "one!")
-      write_file("heap/z", "two")
-    }) else return
-
-    expect not result.stderr.contains("passed over")
-    expect result.stdout.contains("  heap/z\n") or result.exit_code == 1
-  })
-}
-
-test "a folder that's renamed during a run isn't left out in silence" with scenarios {
-  with_files([("heap/a", "one"), ("heap/old/draft", "two")], () => {
-    result = run_during_work("digest heap", () => rename("heap/old", "heap/renamed")) else return
-    expect result.stdout.contains("/draft\n")
-      or (result.exit_code == 1 and result.stderr.contains(`"heap/old`))
-  })
-}
-
 // What someone may do to the heap in the test below.
 type Work =
   | save_drafts
   | rename_file
   | rename_folder
+  | rename_folder_to_sort_later
   | rename_inner_folder
   | rename_heap
   | replace_folder
@@ -259,12 +238,14 @@ type Work =
 
 fn Work.do(self) {
   match self {
+    // As an editor does, this gives a file a new inode, and the next one the number that it had.
     :save_drafts => {
       write_file("heap/a", "aaaaa")
       write_file("heap/z", "z")
     }
     :rename_file => rename("heap/z", "heap/b")
     :rename_folder => rename("heap/old", "heap/new")
+    :rename_folder_to_sort_later => rename("heap/old", "heap/renamed")
     :rename_inner_folder => rename("heap/old/deep", "heap/old/deeper")
     :rename_heap => rename("heap", "pile")
     :replace_folder => {
@@ -278,11 +259,22 @@ fn Work.do(self) {
   }
 }
 
-// Whether a message is about this file, or a folder that it's in.
-fn blames(message: Str, file: Str) -> Bool {
-  name = message.split('"').get(1) else return false
-  path = name.trim_prefix("./").replace("/new", "/old").replace("/deeper", "/deep")
-  not message.contains("passed over") and "{file}/".starts_with("{path}/")
+// The name that a file had before any work.
+fn first_name(name: Str) -> Text {
+  name
+    .replace("/new/", "/old/")
+    .replace("/renamed/", "/old/")
+    .replace("/deeper/", "/deep/")
+    .replace("heap/b", "heap/z")
+}
+
+// Whether a message is an error about this file, or a folder that it's in. The whole heap may only
+// be blamed if it has been renamed.
+fn blames(message: Str, file: Str, is_heap_renamed: Bool = false) -> Bool {
+  path = blamed_in(message).trim_prefix("./")
+  not message.contains("passed over")
+    and "{file}/".starts_with("{path}/")
+    and (path != "heap" or is_heap_renamed)
 }
 
 test "whatever is done to the heap, and whenever, each draft has a line or an error"
@@ -308,9 +300,11 @@ test "whatever is done to the heap, and whenever, each draft has a line or an er
     listing = read_file("list") else result.stdout
     for (name, contents) in heap {
       // Each version of a draft has its own letter, some number of times.
-      lines =
-        [1, 2, 3, 4, 5].count(size => listing.contains(digest_of(repeated(contents, size)).text()))
-      expect lines == 1 or result.stderr.lines().any(message => blames(message, name))
+      versions = [1, 2, 3, 4, 5].map(size => digest_of(repeated(contents, size)).text())
+      lines = listing.lines().filter(line => versions.any(digest => line.starts_with(digest)))
+      for line in lines { expect first_name(line).ends_with("  {name}") }
+      expect versions.count(digest => listing.contains(digest)) == 1
+        or result.stderr.lines().any(message => blames(message, name, work is :rename_heap))
     }
   })
 }
