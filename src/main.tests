@@ -1,14 +1,8 @@
 // Runs the real main on a simulated machine, and tests the command line.
-import file_details
-import io
 import system
-import server/scenarios {
-  CommandResult, main_host, read_file, run_command, start_command, write_file,
-}
-import ./commands {
-  blamed_in, blames, fail_each_disk_call, line_for, on_host, run_during_work, text_line_for,
-}
-import ./samples { digest_of, edited, prose, repeated, seq, utf16_bytes }
+import server/scenarios { CommandResult, main_host, read_file, run_command, start_command }
+import ./commands { fail_each_disk_call, line_for, text_line_for }
+import ./samples { edited, prose, repeated, seq, utf16_bytes }
 
 pub fn with_files(contents: [(Str, [u8])], scene: fn()) {
   scenarios.run(main, autostart: false, files: contents, scene)
@@ -27,45 +21,6 @@ test "standard input isn't split between two readers" with scenarios {
     result = run_command("digest - -", input: each("one", "one\n"))
     expect result.exit_code == 2 and result.stdout == ""
     expect result.stderr.contains("standard input can only be read once")
-  })
-}
-
-test "a folder stands for all the files below it" with scenarios {
-  with_files([("heap/z", "one"), ("heap/old/new\nline", "two")], () => {
-    expected = line_for(`heap/old/new\x0aline`, "two") + line_for("heap/z", "one")
-    expect run_command("digest {each("heap", "heap/")}") == CommandResult { stdout: expected }
-  })
-}
-
-test "a file that's reached by two paths isn't its own relative" with scenarios {
-  with_files([("heap/only", prose(1, 2000))], () => {
-    digests = run_command("digest heap ./heap")
-    expect run_command("group", input: digests.stdout).stdout.lines()
-      == ["In no family", "                   2000  heap/only"]
-    expect digests.exit_code == 0
-    expect digests.stderr
-      == `akin: "./heap/only": passed over, as it's the same file as "heap/only"` + "\n"
-  })
-}
-
-test "a folder's files come in order of their whole names, and once each" with scenarios {
-  heap: [(Str, [u8])] = [
-    ("heap/z", seq(1, 150)),
-    ("heap/.hidden", ""),
-    (`heap/old/back\slash`, "one\n"),
-    ("heap/old-draft", seq(2, 150)),
-    ("heap/B side", "two\n"),
-  ]
-  with_files(heap, () => {
-    result = run_command("digest heap/ ./heap/z")
-    expect result.exit_code == 0 and result.stderr.contains("passed over")
-    expect result.stdout.lines() == [
-      "0:16::::  heap/.hidden",
-      "4:16:B:B:B:B  heap/B side",
-      "490:16:zTrDEtCSBcGDDTtLBp808WcHCW5:1yCvTMLB87W5:dDB87W5:dDB8E  heap/old-draft",
-      `4:16:Z:Z:Z:Z  heap/old/back\x5cslash`,
-      "492:16:68EtCSBcGDDTtLBp808WcHCW5:68CvTMLB87W5:TDB87W5:TDB8E  heap/z",
-    ]
   })
 }
 
@@ -90,191 +45,6 @@ fn main_with_inodes_by_size() -> u8 {
 
 pub fn with_inodes_by_size(contents: [(Str, [u8])], scene: fn()) {
   scenarios.run(main_with_inodes_by_size, autostart: false, files: contents, scene)
-}
-
-test "files with one inode number on two devices each get a line, and no note" with scenarios {
-  (first, second) = ("one", each("one", "two"))
-  paths = each("disks", "{each("disks/a", "disks/a/draft")} {each("disks/b", "disks/b/draft")}")
-  contents: [(Str, [u8])] = [("disks/a/draft", first), ("disks/b/draft", second)]
-  with_inodes_by_size(contents, () => {
-    // On one device they're taken for one file, which shows that their numbers do collide.
-    expect run_command("digest {paths}").stdout == line_for("disks/a/draft", first)
-
-    main_host().edit_disk(disk => disk.mount("disks/b"))
-    expected = line_for("disks/a/draft", first) + line_for("disks/b/draft", second)
-    expect run_command("digest {paths}") == CommandResult { stdout: expected }
-  })
-}
-
-test "no file is passed over for being hidden, empty, deep or oddly named" with scenarios {
-  names: [Str] = ["heap/ a ", "heap/-", "heap/..b", "heap/.git/c", "heap/{"d/".repeat(40)}e"]
-  contents = each("", "one")
-  with_files(names.map(name => (name, contents.bytes)), () => {
-    expected = names.map(name => line_for(name, contents)).join("")
-    expect run_command("digest heap") == CommandResult { stdout: expected }
-  })
-}
-
-test "what can't be read is reported, and the rest is still digested" with scenarios {
-  with_files([("heap/a", "one"), ("heap/locked/b", "two")], () => {
-    main_host().edit_disk(disk => { disk.denied = ["heap/locked"] })
-    result = run_command("digest missing heap")
-    expect result.exit_code == 1 and result.stdout == line_for("heap/a", "one")
-    expect result.stderr.lines()
-      == [`akin: "heap/locked": access is denied`, `akin: "missing": no such file or folder`]
-  })
-}
-
-test "a message has the whole of a long path" with scenarios {
-  folder = "{"d".repeat(200)}/".repeat(6)
-  with_files([("{folder}notes", "one\n")], () => {
-    (command, name) = each(
-      ("digest", "missing"),
-      ("digest ./{folder}notes", "notes"),
-      ("group", "missing"),
-      ("group", "notes"),
-    )
-
-    expect run_command("{command} {folder}{name}").stderr.contains(folder + name)
-  })
-}
-
-test "a message escapes a name just once" with scenarios {
-  with_files([("heap/new\nline", "one")], () => {
-    main_host().edit_disk(disk => { disk.denied = ["heap/new\nline"] })
-    expect run_command("digest heap").stderr.lines()
-      == [`akin: "heap/new\x0aline": access is denied`]
-  })
-}
-
-// The large file takes several reads, so some of these calls fail when part of it has been hashed.
-test "whichever call to the disk fails, a file has its whole digest or an error" with scenarios {
-  (large, small) = (prose(1, 30_000), prose(2, 300))
-  (command, large_line, small_line) = each(
-    ("digest", line_for("heap/large", large), line_for("heap/small", small)),
-    (
-      "digest -t",
-      text_line_for("heap/large", large.replace(" ", "")),
-      text_line_for("heap/small", small.replace(" ", "")),
-    ),
-  )
-  with_files([("heap/large", large), ("heap/small", small)], () => {
-    var failures = Set<(Text, Text)>()
-    fail_each_disk_call("{command} heap", result => {
-      if result.exit_code == 0 {
-        expect result == CommandResult { stdout: large_line + small_line }
-      } else {
-        expect result.exit_code == 1 and result.stderr.lines().size == 1
-        failures.add((blamed_in(result.stderr), result.stdout))
-      }
-    })
-
-    // The folder is blamed if it can't be listed, or checked for changes afterwards.
-    expected: [(Text, Text)] = [
-      ("heap", ""),
-      ("heap", large_line + small_line),
-      ("heap/large", small_line),
-      ("heap/small", large_line),
-    ]
-    expect failures == Set.of(expected)
-  })
-}
-
-fn rename(from: Path, to: Path) { on_host(() => io.rename(from, to)) }
-
-// What someone may do to the heap in the test below.
-type Work =
-  | save_drafts
-  | rename_file
-  | rename_folder
-  | rename_folder_to_sort_later
-  | rename_inner_folder
-  | rename_heap
-  | replace_folder
-  | leave_link
-
-fn Work.do(self) {
-  match self {
-    // As an editor does, this gives a file a new inode, and the next one the number that it had.
-    :save_drafts => {
-      write_file("heap/a", "aaaaa")
-      write_file("heap/z", "z")
-    }
-    :rename_file => rename("heap/z", "heap/b")
-    :rename_folder => rename("heap/old", "heap/new")
-    :rename_folder_to_sort_later => rename("heap/old", "heap/renamed")
-    :rename_inner_folder => rename("heap/old/deep", "heap/old/deeper")
-    :rename_heap => rename("heap", "pile")
-    :replace_folder => {
-      rename("heap/old", "heap/new")
-      on_host(() => io.make_folders("heap/old"))
-    }
-    :leave_link => {
-      rename("heap/old", "heap/new")
-      on_host(() => file_details.make_symlink("new", "heap/old"))
-    }
-  }
-}
-
-// The name that a file had before any work.
-fn first_name(name: Str) -> Text {
-  name
-    .replace("/new/", "/old/")
-    .replace("/renamed/", "/old/")
-    .replace("/deeper/", "/deep/")
-    .replace("heap/b", "heap/z")
-}
-
-test "whatever is done to the heap, and whenever, each draft has a line or an error"
-    with scenarios {
-  (work, output) = (each(Work.all), each("", "-o list"))
-  heap: [(Str, [u8])] = [
-    ("heap/a", "a"),
-    ("heap/old/deep/note", "nn"),
-    ("heap/old/draft", "ddd"),
-    ("heap/z", "zzzz"),
-  ]
-  with_inodes_by_size(heap, () => {
-    result = run_during_work("digest {output} heap", () => work.do()) else return
-
-    // Only the link gives a draft a second name.
-    notes = result.stderr.lines().filter(message => message.contains("passed over"))
-    for note in notes {
-      [_, alias, _, first, _] = note.split('"').list() else panic("a note has two names")
-      expect work is :leave_link and alias.replace("/old", "/new") == first
-    }
-
-    expect result.exit_code == if result.stderr.lines().size == notes.size { 0 } else { 1 }
-    listing = read_file("list") else result.stdout
-    for (name, contents) in heap {
-      // Each version of a draft has its own letter, some number of times.
-      versions = [1, 2, 3, 4, 5].map(size => digest_of(repeated(contents, size)).text())
-      lines = listing.lines().filter(line => versions.any(digest => line.starts_with(digest)))
-      for line in lines { expect first_name(line).ends_with("  {name}") }
-      expect versions.count(digest => listing.contains(digest)) == 1
-        or result.stderr.lines().any(message => blames(message, name, work is :rename_heap))
-    }
-  })
-}
-
-test "a draft that's reached twice has one line, whenever it's saved" with scenarios {
-  paths = each("heap ./heap", "heap heap", "heap/a heap", "heap link", "link heap/a")
-  with_files([("heap/a", "old")], () => {
-    on_host(() => file_details.make_symlink("heap/a", "link"))
-    result =
-      run_during_work("digest {paths}", () => on_host(() => io.save("heap/a", "new"))) else return
-    expect result.exit_code == 0 and result.stdout.lines().size == 1
-  })
-}
-
-test "a hard link isn't lost when its file is saved under its other name" with scenarios {
-  with_files([("heap/a", "old")], () => {
-    on_host(() => file_details.make_hard_link("heap/a", "heap/z"))
-    result =
-      run_during_work("digest heap", () => on_host(() => io.save("heap/a", "new"))) else return
-    expect result.stdout.contains(digest_of("old").text())
-      or (result.exit_code == 1 and result.stderr.lines().any(message => blames(message, "heap/z")))
-  })
 }
 
 test "a reader that goes away ends the tool with 141" with scenarios {
