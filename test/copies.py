@@ -1,32 +1,29 @@
 #!/usr/bin/env python3
 """Groups heaps of a few different files, each with a great many exact copies."""
-import os
 import random
-import subprocess
 import time
 
-PROGRAM = os.environ["PROGRAM"]
+from helpers import row_counts, run
+
+# Each run takes about a second. Comparing the copies pair by pair would take minutes.
+TIMEOUT = 30
 
 rng = random.Random(1)
 
 
-def run(*arguments, input):
-    # Each of these takes about a second. Comparing the copies pair by pair would take minutes.
-    return subprocess.run(
-        [PROGRAM, *arguments], input=input, stdout=subprocess.PIPE, check=True, timeout=30, text=True
-    ).stdout
-
-
-def sections(title, files, *options):
+def grouped(title, files, *options):
     """Takes each file's text and number of copies. Returns the report's headings and numbers of rows."""
-    digests = [(run("digest", "-", input=text).split()[0], copies) for text, copies in files]
+    digests = [
+        (run("digest", "-", input=text.encode(), timeout=TIMEOUT).decode().split()[0], copies)
+        for text, copies in files
+    ]
     listing = "".join(
         f"{digest}  {copy}.{n}\n" for n, (digest, copies) in enumerate(digests) for copy in range(copies)
     )
     start = time.monotonic()
-    report = run("group", *options, input=listing)
+    report = run("group", *options, input=listing.encode(), timeout=TIMEOUT)
     print(f"{title}: {time.monotonic() - start:.1f} s")
-    return [(rows[0], len(rows) - 1) for rows in map(str.splitlines, report.split("\n\n"))]
+    return row_counts(report)
 
 
 def seq(first, last):
@@ -47,16 +44,16 @@ def versions(words, count):
 
 base = seq(10001, 11000)
 pair = [(base, 20_000), (seq(10001, 10500) + seq(50001, 50200), 20_000)]
-assert sections("a draft and a revision", pair) == [("Family 1", 40_000)]
-assert sections("the same, apart", pair, "-m", "100") == [("Family 1", 20_000), ("Family 2", 20_000)]
+assert grouped("a draft and a revision", pair) == [("Family 1", 40_000)]
+assert grouped("the same, apart", pair, "-m", "100") == [("Family 1", 20_000), ("Family 2", 20_000)]
 
 revisions = [seq(10001, 10650) + seq(50001, 50350), seq(70001, 70350) + seq(10351, 11000)]
 fork = [(base, 1)] + [(text, 20_000) for text in revisions]
-assert sections("two revisions", fork) == [("Family 1", 40_001)]
+assert grouped("two revisions", fork) == [("Family 1", 40_001)]
 
 draft = [word() for _ in range(750)]
 history = [(text, 200) for text in versions(draft, 400)]
-assert sections("400 versions", history) == [("Family 1", 80_000)]
+assert grouped("400 versions", history) == [("Family 1", 80_000)]
 
 
 def changed(words):
@@ -76,6 +73,6 @@ for n in range(6):
         for text in versions(changed(draft), rng.choice([1, 3, 20]))
     }
     copies, options = 60_000 // len(texts), ("-m", str(rng.choice([30, 50, 80, 100])))
-    few = sections(f"{len(texts)} files, twice", [(text, 2) for text in texts], *options)
-    many = sections(f"{copies} times", [(text, copies) for text in texts], *options)
+    few = grouped(f"{len(texts)} files, twice", [(text, 2) for text in texts], *options)
+    many = grouped(f"{copies} times", [(text, copies) for text in texts], *options)
     assert many == [(heading, rows // 2 * copies) for heading, rows in few], (few, many)

@@ -1,13 +1,12 @@
 #!/usr/bin/env python3
 """Groups listings that are far too large for trying every pair. The argument is their length."""
 import base64
-import os
 import random
-import subprocess
 import sys
 import time
 
-PROGRAM = os.environ["PROGRAM"]
+from helpers import row_counts, run
+
 COUNT = int(sys.argv[1]) if len(sys.argv) > 1 else 100_000
 
 rng = random.Random(1)
@@ -30,12 +29,9 @@ def expect_sections(title, lines, expected):
     with open("listing", "w") as listing:
         listing.writelines(lines)
     start = time.monotonic()
-    report = subprocess.run(
-        [PROGRAM, "group", "listing"], stdout=subprocess.PIPE, check=True, timeout=300
-    ).stdout.decode()
+    report = run("group", "listing", timeout=300)
     print(f"{title}: {time.monotonic() - start:.1f} s")
-    sections = [section.splitlines() for section in report.split("\n\n")]
-    found = [(rows[0], len(rows) - 1) for rows in sections]
+    found = row_counts(report)
     assert found == expected, found[:10]
 
 

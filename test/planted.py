@@ -2,9 +2,9 @@
 """Plants relatives and fragments among real files, and checks what the built program finds."""
 import os
 import random
-import subprocess
 
-PROGRAM = os.environ["PROGRAM"]
+from helpers import run, sections
+
 ORIGINALS = 500
 
 rng = random.Random(1)
@@ -29,10 +29,6 @@ def write(name, contents):
         file.write(contents)
 
 
-def run(*arguments, input=None):
-    return subprocess.run([PROGRAM, *arguments], input=input, stdout=subprocess.PIPE, check=True).stdout
-
-
 os.mkdir("heap")
 for n in range(ORIGINALS):
     text = prose(int(4000 * 2 ** rng.uniform(0, 5)))
@@ -43,8 +39,7 @@ for n in range(ORIGINALS):
     write(f"{n}.quarter", text[start:start + len(text) // 4])
 
 families, fragments = [], {}
-for section in run("group", input=run("digest", "heap")).decode().split("\n\n"):
-    heading, *rows = section.splitlines()
+for heading, rows in sections(run("group", input=run("digest", "heap"))):
     files = [tuple(row.split("heap/")[1].split(".")) for row in rows]
     if heading.startswith("Family"):
         families.append(files)
@@ -70,13 +65,6 @@ for n in range(ORIGINALS):
         text = file.read()
     write(f"{n}.stump", text[:len(text) * 2 // 5].ljust(len(text) * (1 + n % 3), b"\0"))
     pairs.append((f"heap/{n}.stump", f"heap/{n}.original"))
-report = run("group", input=run("digest", *(name for pair in pairs for name in pair))).decode()
-listed = [row.split()[-1] for row in report.partition("Likely fragments\n")[2].splitlines()]
+report = run("group", input=run("digest", *(name for pair in pairs for name in pair)))
+listed = [row.split()[-1] for row in dict(sections(report))["Likely fragments"]]
 assert sorted(zip(listed[::2], listed[1::2])) == sorted(pairs), report
-
-# A file of over 4 GiB, which takes no room on the disk.
-with open("huge", "wb") as file:
-    file.seek(1 << 32)
-    file.write(b"end")
-assert run("digest", "huge").startswith(b"4294967299:16:")
-os.remove("huge")

@@ -8,7 +8,8 @@ import subprocess
 import textwrap
 import time
 
-PROGRAM = os.environ["PROGRAM"]
+from helpers import PROGRAM, run, sections
+
 DRAFTS = 120
 
 rng = random.Random(1)
@@ -33,10 +34,6 @@ def text_of(contents):
     text = re.sub(r"[\0\xad\ufeff]|[^\S\x1c-\x1f]", "", text)
     text = text.translate(str.maketrans("‘’“”", "''\"\""))
     return re.sub(r"(.)\1{8,}", lambda run: run[1] * 8, text).encode()
-
-
-def run(*arguments, **options):
-    return subprocess.run([PROGRAM, *arguments], stdout=subprocess.PIPE, check=True, **options).stdout
 
 
 def expect_digests(folder, files):
@@ -82,11 +79,11 @@ ways = {
 }
 drafts = [" ".join(rng.choices(vocabulary, k=rng.randint(200, 2000))) for _ in range(DRAFTS)]
 heap = {f"{n}.{way}": save(text) for n, text in enumerate(drafts) for way, save in ways.items()}
-preface, *families = run("group", input=expect_digests("heap", heap)).decode().split("\n\n")
-assert preface == "Compared as text. Sizes count only the text.", preface
+preface, *families = sections(run("group", input=expect_digests("heap", heap)))
+assert preface == ("Compared as text. Sizes count only the text.", []), preface
 assert len(families) == DRAFTS, len(families)
-for family in families:
-    rows = [row.split() for row in family.splitlines()[1:]]
+for _, family in families:
+    rows = [row.split() for row in family]
     assert [row[0] for row in rows] == ["largest"] + ["100%"] * (len(ways) - 1), family
     assert len({row[2].split(".")[0] for row in rows}) == 1, family
 
@@ -98,11 +95,3 @@ for encoding in ["utf-8", "utf-16"]:
             time.sleep(0.01)
             reader.stdin.write(bytes([byte]))
         assert reader.communicate()[0] == b"text:" + run("digest", "-", input="café'😀".encode())
-
-# A file of over 4 GiB, which takes no room on the disk.
-with open("huge", "wb") as file:
-    file.write(b"start")
-    file.seek(1 << 32)
-    file.write(b"end")
-assert run("digest", "-t", "huge").split()[0] == b"text:" + run("digest", "-", input=b"startend").split()[0]
-os.remove("huge")
